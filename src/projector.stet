@@ -1,0 +1,115 @@
+// One projector: a tray with a slow motor, and a lamp that's slow to warm up and to go dark.
+import ./clock { Span }
+
+// A lamp's brightness, in thousandths.
+pub const full = 1000
+pub type Level = Int where 0 <= it <= full
+
+// When the dimmer drops, most of the light goes at once. One part in this many lingers.
+const lingering_share = 4
+
+pub data Timing {
+  travel: Span,     // for the tray to move on by one slot
+  warmup: Span,     // for a lamp that was off to be ready to shine
+  afterglow: Span,  // for a lamp that was at full to stop glowing
+}
+
+// How long after it starts to fade out a lamp is sure to be dark.
+pub fn Timing.time_to_dark(self, fade: Span) -> Span { max(fade, @afterglow) }
+
+pub type Command =
+  | advance            // switch the lamp off, and move the tray on by one slot
+  | warm               // switch the lamp on, too low to be seen
+  | fade(Level, Span)  // move the dimmer evenly to a level
+
+// Why a projector refused a command.
+pub type Fault = lamp_glowing | lamp_cold | tray_moving | tray_finished
+
+// Returns the level of a fade that has `left` of its ticks still to go.
+pub fn fade_level(from: Level, to: Level, length: Span, left: Size) -> Level {
+  require left <= length
+
+  claim min(from, to) <= result <= max(from, to)
+  claim if left == 0 { result == to }
+
+  to + (from - to) * left / length
+}
+
+type Dimmer { from: Level = 0, to: Level = 0, length: Span = 1, left: Size = 0 }
+  where left <= length
+
+fn Dimmer.level(self) -> Level {
+  if @left == 0 { @to } else { fade_level(@from, @to, @length, @left) }
+}
+
+pub type Projector {
+  pub readonly timing: Timing,
+  pub readonly slide_count: Size,
+  pub readonly slot: Size = 0,  // in the gate or on its way there, counted from 0
+  pub readonly travel_left: Size = 0,
+  pub readonly warmup_left: Size? = none,  // none while the lamp is off
+  dimmer: Dimmer = Dimmer {},
+  heat: Size = 0,  // a level times the ticks of afterglow, so that it drops by `full` in each tick
+}
+  // A tray never moves while its lamp is visibly glowing.
+  claim if @is_moving() { @glow() == 0 }
+
+  // The motor takes the lamp's supply, and only a warm lamp gives light.
+  claim if @is_moving() { @warmup_left is none }
+  claim if not @is_warm() { @heat == 0 and @dimmer.from == 0 and @dimmer.to == 0 }
+  claim @heat <= full * @timing.afterglow
+
+// Returns a projector with its lamp off and its first slide in the gate.
+pub fn Projector.new(timing: Timing, slide_count: Size) -> Projector {
+  Projector { timing, slide_count }
+}
+
+pub fn Projector.is_moving(self) -> Bool { @travel_left > 0 }
+
+pub fn Projector.is_warm(self) -> Bool { @warmup_left == 0 }
+
+// The level that the dimmer is at.
+pub fn Projector.level(self) -> Level { @dimmer.level() }
+
+// How bright the lamp looks, which is more than its level while it cools.
+pub fn Projector.glow(self) -> Level {
+  claim result >= @level()
+  claim (result == 0) == (@level() == 0 and @heat == 0)
+
+  max(@level(), @heat.ceil_div(lingering_share * @timing.afterglow))
+}
+
+// Starts on a command. One that can't be obeyed safely is refused, and never put off until later.
+pub fn Projector.obey(edit self, command: Command) fails Fault {
+  claim if fails { identical(self, old self) }
+
+  // The slide in the gate only changes in the dark.
+  claim if @slot != old @slot { (old self).glow() == 0 and @slot == old @slot + 1 }
+
+  if @is_moving() { fail :tray_moving }
+  match command {
+    :advance => {
+      if @glow() > 0 or @dimmer.to > 0 { fail :lamp_glowing }
+      if @slot + 1 >= @slide_count { fail :tray_finished }
+      @slot += 1
+      @travel_left = @timing.travel
+      @warmup_left = none
+      @dimmer = Dimmer {}
+    }
+    :warm => if @warmup_left is none { @warmup_left = @timing.warmup }
+    :fade(to, length) => {
+      if not @is_warm() { fail :lamp_cold }
+      @dimmer = Dimmer { from: @level(), to, length, left: length }
+    }
+  }
+}
+
+// Lets one tick pass.
+pub fn Projector.tick(edit self) {
+  claim @slot == old @slot
+
+  if @travel_left > 0 { @travel_left -= 1 }
+  if @warmup_left is some(left) and left > 0 { @warmup_left = left - 1 }
+  if @dimmer.left > 0 { @dimmer.left -= 1 }
+  @heat = max(@heat - full, @dimmer.level() * @timing.afterglow)
+}
