@@ -1,0 +1,152 @@
+// Gives each slide to a projector, and works out when every lamp and motor has to start.
+//
+// This is interval scheduling. A picture keeps a projector busy from the time that it's lit until
+// the lamp has gone dark, the tray has moved and the lamp has warmed again. If the picture comes
+// back while it's still in a gate, that projector shows it again, which is how an animation outruns
+// the trays. So a picture never keeps two projectors busy, and when the cues are taken in order of
+// time, the stack only runs out if more pictures need one at the same moment than it has.
+import ./clock { Time }
+import ./projector { Command, Timing }
+import ./storyboard { Cue, PictureId, Slide, Storyboard, level_in }
+import ./tray { Tray }
+
+// A command for one of the bank's projectors, which are numbered stack by stack from 0. The first
+// lamps are warmed before 0:00, so the time may be negative.
+pub data Order { at: Int, projector: Size, command: Command }
+
+pub data Plan {
+  trays: List<Tray>,    // by projector
+  orders: List<Order>,  // in order of time
+}
+
+pub type Problem =
+  | overlap(line: Size, until: Size)  // the stack is still busy with the cue on that line
+  | too_many_slides                   // the scene has more slides than the stack has projectors
+  | all_lit(PictureId)                // each projector has a slide of this scene or the one before
+  | too_soon(PictureId, until: Size)  // a projector is changing its slide, and won't be in time
+  | trays_full(PictureId)             // the projectors that aren't lit have no slots left
+
+pub data Trouble { cue: Cue, problem: Problem }
+
+// Fits the cues at exactly their times, or fails with the first one that doesn't fit.
+pub fn plan(board: Storyboard) -> Plan fails Trouble {
+  var stacks = List<StackPlan>(), first_projector = 0
+  for stack in board.stacks {
+    trays = List.filled(stack.size, Tray(board.timing, board.tray_size))
+    stacks.push(StackPlan { timing: board.timing, first_projector, trays })
+    first_projector += stack.size
+  }
+
+  for cue in board.cues {
+    stacks[cue.stack].fit(cue) catch problem { fail Trouble { cue, problem } }
+  }
+
+  var result = Plan { trays: [], orders: [] }
+  for stack in take stacks {
+    result.trays.extend(stack.trays)
+    result.orders.extend(stack.orders)
+  }
+
+  result.orders.sort_by_int(order => order.at)
+  result
+}
+
+type StackPlan {
+  timing: Timing,
+  first_projector: Size,
+  trays: List<Tray>,
+  orders: List<Order> = [],
+  last_cue: Cue? = none,
+}
+
+fn StackPlan.fit(edit self, cue: Cue) fails Problem {
+  if @last_cue is some(last) and cue.at < last.at + last.length {
+    fail :overlap(last.line, last.at + last.length)
+  }
+
+  if cue.scene.size > @trays.size { fail :too_many_slides }
+
+  // This comes first, so that a new slide can't take the place of one that the scene has too.
+  for index in 0..@trays.size { @fade_gate(index, cue) }
+
+  for slide in cue.scene {
+    if not @trays.any(tray => tray.gate()?.picture == slide.picture) { @bring_in(slide, cue) }
+  }
+
+  @last_cue = cue
+}
+
+// Fades the slide that's in a projector's gate to the level that the cue wants for it.
+fn StackPlan.fade_gate(edit self, index: Size, cue: Cue) {
+  gate = @trays[index].gate() else return
+  wanted = level_in(cue.scene, gate.picture)
+  current = if gate.light is :lit(level) { level } else { 0 }
+  if wanted != current {
+    @trays[index].fade(wanted, cue.at, cue.fade)
+    @order(cue.at, index, :fade(wanted, cue.fade))
+  }
+}
+
+fn StackPlan.bring_in(edit self, slide: Slide, cue: Cue) fails Problem {
+  index = choose_tray(@trays, cue.at) else fail @why_none_is_free(slide.picture, cue)
+
+  // The tray moves as soon as it may, and the lamp warms as late as it may.
+  if @trays[index].gate()?.light is some(:dark_from(dark)) { @order(dark, index, :advance) }
+  @order(cue.at - @timing.warmup, index, :warm)
+  @order(cue.at, index, :fade(slide.level, cue.fade))
+  @trays[index].load(slide.picture, slide.level, cue.at)
+}
+
+fn StackPlan.order(edit self, at: Int, index: Size, command: Command) {
+  @orders.push(Order { at, projector: @first_projector + index, command })
+}
+
+// Returns the emptiest of the trays that can show a new slide at that time, so that they fill
+// evenly.
+fn choose_tray(trays: [Tray], at: Time) -> Size? {
+  claim (result is none) == trays.all(tray => not tray.can_load(at))
+  claim if result is some(index) { index < trays.size and trays[index].can_load(at) }
+
+  var best: Size? = none
+  for index, tray in trays {
+    is_emptier = if best is some(other) {
+      tray.slides.size < trays[other].slides.size
+    } else {
+      true
+    }
+
+    if is_emptier and tray.can_load(at) { best = index }
+  }
+
+  best
+}
+
+fn StackPlan.why_none_is_free(self, picture: PictureId, cue: Cue) -> Problem {
+  // A slide that this cue fades out is no help, since it would stay longer if the cue were later.
+  in_use = cue.scene + (@last_cue?.scene else [])
+  idle = @trays.filter(tray => tray.gate() is some(gate) and level_in(in_use, gate.picture) == 0)
+
+  if idle.is_empty() { return :all_lit(picture) }
+  ready = idle.filter(tray => not tray.is_full()).filter_map(tray => tray.ready_at()).min()
+  if ready is some(time) { :too_soon(picture, time) } else { :trays_full(picture) }
+}
+
+// Says which cue is in trouble and why, in the storyboard's own terms.
+pub fn Trouble.describe(self, board: Storyboard) -> Text {
+  stack = board.stacks[@cue.stack]
+  reason = match @problem {
+    :overlap(line, until) => "it's busy with line {line} until at least {clock.format(until)}"
+    :too_many_slides => {
+      "the scene has {@cue.scene.size} slides, and the stack has only "
+        + stack.size.with_noun("projector", "projectors")
+    }
+    :all_lit(picture) => "{board.pictures[picture]} needs a projector, and all of them are lit"
+    :too_soon(picture, ready) => {
+      "no projector can have {board.pictures[picture]} ready until {clock.format(ready)}"
+    }
+    :trays_full(picture) =>
+      "the projectors that are free for {board.pictures[picture]} have full trays"
+  }
+
+  "line {@cue.line}: the cue at {clock.format(@cue.at)} doesn't fit on {stack.name}: {reason}"
+}
