@@ -8,15 +8,12 @@
 import ./clock { Time }
 import ./projector { Command, Timing }
 import ./storyboard { Cue, PictureId, Slide, Storyboard, level_in }
+import ./track { Order, Track }
 import ./tray { Tray }
 
-// A command for one of the bank's projectors, which are numbered stack by stack from 0. The first
-// lamps are warmed before 0:00, so the time may be negative.
-pub data Order { at: Int, projector: Size, command: Command }
-
 pub data Plan {
-  trays: List<Tray>,    // by projector
-  orders: List<Order>,  // in order of time
+  trays: List<Tray>,  // by projector
+  track: Track,
 }
 
 pub type Problem =
@@ -41,14 +38,12 @@ pub fn plan(board: Storyboard) -> Plan fails Trouble {
     stacks[cue.stack].fit(cue) catch problem { fail Trouble { cue, problem } }
   }
 
-  var result = Plan { trays: [], orders: [] }
-  for stack in take stacks {
-    result.trays.extend(stack.trays)
-    result.orders.extend(stack.orders)
+  var orders = stacks.flat_map(stack => stack.orders)
+  orders.sort_by_int(order => order.at)
+  Plan {
+    trays: stacks.flat_map(stack => stack.trays),
+    track: Track { lead_in: board.timing.warmup, orders, end: board.end },
   }
-
-  result.orders.sort_by_int(order => order.at)
-  result
 }
 
 type StackPlan {

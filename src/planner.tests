@@ -15,7 +15,7 @@ fn loading_of(text: Str) -> List<List<Int>> {
 }
 
 test "two projectors take turns, and each gets ready in the dark" {
-  orders = plan_of("stack s 2\n0 s cut a\n1 s dissolve 2 b\n6 s cut c").orders
+  orders = plan_of("stack s 2\n0 s cut a\n1 s dissolve 2 b\n6 s cut c").track.orders
   expect orders.map(order => (order.at, order.projector, order.command)) == [
     (-30, 0, :warm),
     (0, 0, :fade(1000, 1)),
@@ -57,7 +57,7 @@ test "a new slide doesn't push out one that its own scene needs" {
 test "stacks share pictures, and not projectors" {
   text = "stack s 1\nstack t 2\n0 t cut a\n0 s cut a\n5 t cut b"
   expect loading_of(text) == [[0], [0], [1]]
-  expect plan_of(text).orders.last()?.projector == 2
+  expect plan_of(text).track.orders.last()?.projector == 2
 }
 
 test "trays fill to the last slot, and no further" {

@@ -1,0 +1,143 @@
+// The cue track: all the projectors' commands, in a few bytes for each second of the show.
+//
+// It's the four bytes CUE1, the number of ticks by which it starts before 0:00, and then a series
+// of words. The number and the words are LEB128 varints. A word is 8 * operand + opcode, so a
+// command for one of the first 16 projectors is one byte.
+import leb128
+import ./clock { Span }
+import ./projector { Command, Level, full }
+
+// A command for one of the bank's projectors, which are numbered stack by stack from 0. The first
+// lamps are warmed before 0:00, so the time may be negative.
+pub data Order { at: Int, projector: Size, command: Command }
+
+pub data Track {
+  lead_in: Span,        // how long before 0:00 it starts
+  orders: List<Order>,  // in order of time
+  end: Int,             // its last tick
+}
+
+// The opcodes count from 0, in this order.
+type Opcode =
+  | wait        // for this many ticks
+  | advance     // this projector
+  | warm        // this projector
+  | fade_up     // this projector to the current level, over the current length
+  | fade_out    // this projector, over the current length
+  | set_length  // in ticks. It's 1 at first
+  | set_level   // in thousandths. It's 1000 at first
+  | repeat      // operand / 256 words, copied one by one from operand % 256 + 1 words back
+
+const signature = "CUE1"
+const opcode_count = 8
+const repeat_reach = 256
+const shortest_repeat = 4  // A shorter one may take more bytes than it saves.
+
+fn word_of(opcode: Opcode, operand: Size) -> Size { operand * opcode_count + Int(opcode) }
+
+fn split_word(word: Size) -> (Opcode, Size) {
+  (Opcode.all[word % opcode_count], word / opcode_count)
+}
+
+pub fn encode(track: Track) -> List<u8> {
+  var bytes = copy signature.bytes
+  leb128.put(edit bytes, u64(track.lead_in))
+  for word in fold_repeats(to_words(track)) { leb128.put(edit bytes, u64(word)) }
+  bytes
+}
+
+// Returns none if the bytes aren't a cue track.
+pub fn decode(bytes: [u8]) -> Track? {
+  body = try bytes.strip_prefix(signature)
+  var at = 0, words = List<Size>()
+  lead_in = try Span.of(try leb128.read(body, edit at))
+  while at < body.size { words.push(try Size.of(try leb128.read(body, edit at))) }
+  from_words(lead_in, try unfold_repeats(words))
+}
+
+fn to_words(track: Track) -> List<Size> {
+  var words = List<Size>(), now = -track.lead_in
+  var level: Level = full, length: Span = 1
+  for order in track.orders {
+    if order.at != now { words.push(word_of(:wait, order.at - now)) }
+    now = order.at
+
+    opcode: Opcode = match order.command {
+      :advance => :advance
+      :warm => :warm
+      :fade(to, span) => {
+        if replace(edit length, span) != span { words.push(word_of(:set_length, span)) }
+        if to > 0 and replace(edit level, to) != to { words.push(word_of(:set_level, to)) }
+        if to > 0 { :fade_up } else { :fade_out }
+      }
+    }
+
+    words.push(word_of(opcode, order.projector))
+  }
+
+  if track.end != now { words.push(word_of(:wait, track.end - now)) }
+  words
+}
+
+fn from_words(lead_in: Span, words: [Size]) -> Track? {
+  var orders = List<Order>(), now = -lead_in
+  var level: Level = full, length: Span = 1
+  for word in words {
+    (opcode, operand) = split_word(word)
+    order = Order { at: now, projector: operand, command: :advance }
+    match opcode {
+      :wait => now = try now.checked_add(operand)
+      :advance => orders.push(order)
+      :warm => orders.push(Order { ..order, command: :warm })
+      :fade_up => orders.push(Order { ..order, command: :fade(level, length) })
+      :fade_out => orders.push(Order { ..order, command: :fade(0, length) })
+      :set_length => length = try Span.of(operand)
+      :set_level => level = try Level.of(operand)
+      :repeat => panic("repeats have been unfolded")
+    }
+  }
+
+  Track { lead_in, orders, end: now }
+}
+
+// Replaces runs of words that have just been seen. A repeat may reach into its own output, so one
+// word stands for all but the first round of an animation.
+fn fold_repeats(words: [Size]) -> List<Size> {
+  var folded = List<Size>(), at = 0
+  while at < words.size {
+    var best_count = 0, best_distance = 0
+    for distance in 1..=min(at, repeat_reach) {
+      var count = 0
+      while at + count < words.size and words[at + count] == words[at + count - distance] {
+        count += 1
+      }
+
+      if count > best_count { (best_count, best_distance) = (count, distance) }
+    }
+
+    if best_count >= shortest_repeat {
+      folded.push(word_of(:repeat, best_count * repeat_reach + best_distance - 1))
+      at += best_count
+    } else {
+      folded.push(words[at])
+      at += 1
+    }
+  }
+
+  folded
+}
+
+fn unfold_repeats(folded: [Size]) -> List<Size>? {
+  var words = List<Size>()
+  for word in folded {
+    if split_word(word) is (:repeat, operand) {
+      distance = operand % repeat_reach + 1
+      if distance > words.size { return none }
+      for _ in 0..operand / repeat_reach { words.push(words[words.size - distance]) }
+    } else {
+      words.push(word)
+    }
+  }
+
+  words
+}

@@ -1,0 +1,75 @@
+import ./planner
+import ./storyboard
+
+fn track_of(text: Str) -> List<u8> { encode(planner.plan(storyboard.parse(text)).track) }
+
+test "the format, worked by hand" {
+  track = Track {
+    lead_in: 3,
+    orders: [
+      Order { at: -3, projector: 1, command: :warm },
+      Order { at: 0, projector: 1, command: :fade(500, 10) },
+      Order { at: 12, projector: 1, command: :fade(0, 10) },
+      Order { at: 22, projector: 1, command: :advance },
+    ],
+    end: 38,
+  }
+
+  words: List<u8> = [0x0a, 0x18, 0x55, 0xa6, 0x1f, 0x0b, 0x60, 0x0c, 0x50, 0x09, 0x80, 0x01]
+  expect encode(track) == concat(["CUE1", [3], words])
+}
+
+test "a repeat can reach into its own output" {
+  repeat = (5 * 256 + 1) * 8 + 7
+  expect fold_repeats([8, 3, 8, 3, 8, 3, 8, 4]) == [8, 3, repeat, 4]
+  expect unfold_repeats([8, 3, repeat, 4]) == [8, 3, 8, 3, 8, 3, 8, 4]
+}
+
+test "a repeat reaches 256 words back, and no further" {
+  size = each(255, 256, 257)
+  words = List.filled_by(2 * size, index => Size(index % size * 8))
+  expect fold_repeats(words).size == if size <= 256 { size + 1 } else { 2 * size }
+  expect unfold_repeats(fold_repeats(words)) == words
+}
+
+type Rounds = Int where 1 <= it <= 4
+
+test "a track reads back as it was written" (
+  lead_in: Span,
+  steps: List<(u16, u8, Command)>,
+  rounds: Rounds,
+  rest: u8,
+) {
+  var orders = List<Order>(), at = -lead_in
+  for _ in 0..rounds {
+    for (wait, projector, command) in steps {
+      at += wait
+      orders.push(Order { at, projector, command })
+    }
+  }
+
+  track = Track { lead_in, orders, end: at + rest }
+  expect decode(encode(track)) == track
+}
+
+test "what isn't a cue track is refused" {
+  expect decode(each("", "CUE2x", "CUE1")) is none
+  expect decode(concat(["CUE1", [0]])) is none              // no lead-in
+  expect decode(concat(["CUE1", [1, 0x80]])) is none        // half a word
+  expect decode(concat(["CUE1", [1, 0x05]])) is none        // a fade of no length
+  expect decode(concat(["CUE1", [1, 0x87, 0x40]])) is none  // nothing to repeat
+}
+
+test "uneven dissolves take under five bytes a second" {
+  var text = "stack s 3\n", at = 0
+  for index in 0..200 {
+    text.add("{clock.format(at)} s dissolve {clock.format(50 + index * 7 % 90)} picture{index}\n")
+    at += 350 + index * 37 % 100
+  }
+
+  expect track_of(text).size < 5 * at / 100
+}
+
+test "an hour's animation takes a few bytes in all" {
+  expect track_of("stack s 3\n0 s animate 0.1 x12000 a b c").size < 50
+}
