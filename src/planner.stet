@@ -16,6 +16,11 @@ pub data Plan {
   track: Track,
 }
 
+// Each projector's pictures, slot by slot.
+pub fn Plan.loading(self) -> List<List<PictureId>> {
+  @trays.map(tray => tray.slides.map(slide => slide.picture))
+}
+
 pub type Problem =
   | overlap(line: Size, until: Size)  // the stack is still busy with the cue on that line
   | too_many_slides                   // the scene has more slides than the stack has projectors

@@ -10,9 +10,7 @@ fn trouble_in(text: Str) -> Text {
   "no trouble"
 }
 
-fn loading_of(text: Str) -> List<List<Int>> {
-  plan_of(text).trays.map(tray => tray.slides.map(slide => Int(slide.picture)))
-}
+fn loading_of(text: Str) -> List<List<PictureId>> { plan_of(text).loading() }
 
 test "two projectors take turns, and each gets ready in the dark" {
   orders = plan_of("stack s 2\n0 s cut a\n1 s dissolve 2 b\n6 s cut c").track.orders

@@ -1,0 +1,94 @@
+import ./planner { Plan, Trouble }
+import ./sketches { Name, Sketch, first_cue_line }
+import ./storyboard
+
+// Its orders are those in the planner's first test. The sixth moves the first tray at 0:03.
+const text = "stack s 2\n0 s cut a\n1 s dissolve 2 b\n6 s cut c"
+
+fn good_track() -> Track { planner.plan(storyboard.parse(text)).track }
+
+fn try_out(cues: Track, take loading: List<List<PictureId>> = [[0, 2], [1]]) {
+  _ = rehearse(storyboard.parse(text), loading, track.encode(cues))
+}
+
+test "the planner's track passes" { try_out(good_track()) }
+
+test "a tray that would move a tick too soon is caught" {
+  var cues = good_track()
+  cues.orders[5].at -= 1
+  expect try_out(cues) fails :refused(Refusal { at: 299, projector: 0, fault: :lamp_glowing })
+}
+
+test "a lamp that's warmed a tick too late is caught" {
+  var cues = good_track()
+  cues.orders[6].at += 1
+  expect try_out(cues) fails :refused(Refusal { at: 600, projector: 0, fault: :lamp_cold })
+}
+
+test "a cue that's a tick late is caught" {
+  var cues = good_track()
+  for edit order in cues.orders[7..] { order.at += 1 }
+  expect try_out(cues) fails :wrong_light(600, 0)
+}
+
+test "a track with any order missing is caught" {
+  var cues = good_track()
+  _ = cues.orders.remove(each(0..9))
+  expect try_out(cues) fails Flaw(_)
+}
+
+test "a tray that's loaded wrongly is caught" {
+  expect try_out(good_track(), [[0, 1], [1]]) fails :wrong_light(600, 0)
+  expect try_out(good_track(), [[0, 2], []]) fails :wrong_light(100, 0)
+}
+
+test "a slide that nobody asked for is caught" {
+  var cues = good_track()
+  cues.orders.push(track.Order { at: 620, projector: 1, command: :fade(1, 1) })
+  expect try_out(cues) fails :wrong_light(620, 0)
+}
+
+test "bytes that aren't a track are caught" {
+  expect rehearse(storyboard.parse(text), [[0, 2], [1]], []) fails :unreadable_track
+}
+
+// Rehearses as much of a sketch as the planner can fit.
+fn show_of(edit sketch: Sketch) -> Show? {
+  while not sketch.steps.is_empty() {
+    board = storyboard.parse(sketch.storyboard_text())
+    plan = planner.plan(board) catch trouble {
+      _ = sketch.steps.remove(trouble.cue.line - first_cue_line)
+      continue
+    }
+
+    return rehearse(board, plan.loading(), track.encode(plan.track))
+  }
+
+  none
+}
+
+// This watches from the audience, and shares none of the rehearsal's checks.
+test "whatever is planned lands on cue, and no tray moves in the light" (drawn: Sketch) {
+  var sketch = drawn
+  show = show_of(edit sketch) else return
+  var bank = show.bank()
+  for now in 0..=show.board.end {
+    before = bank.stations
+    bank.run_through(now)
+    for index, station in bank.stations {
+      has_moved = station.projector.slot != before[index].projector.slot
+      if has_moved { expect before[index].projector.glow() == 0 }
+      if has_moved or station.projector.is_moving() { expect station.projector.glow() == 0 }
+    }
+
+    for index, step in sketch.steps {
+      if now != sketch.start_of(index) + step.fade - 1 { continue }
+      for name in Name.all {
+        picture = show.board.pictures.find(name.name)
+        holders =
+          bank.stations.filter(station => picture is not none and station.picture() == picture)
+        expect holders.sum(station => station.projector.level()) == 10 * step.scene.percent_of(name)
+      }
+    }
+  }
+}
