@@ -1,45 +1,80 @@
-// The command line, and all of the reading and writing.
+// The command line, and the reading of its inputs.
 import cli
+import cores
 import io
 import system
-import ./clock
-import ./loading
+import ./clock { Span, Time }
+import ./mount
+import ./out_folder { Frames }
+import ./picture { Picture }
 import ./planner
+import ./png_read
 import ./rehearsal { Show }
 import ./storyboard { Storyboard }
 import ./track
 
-// Schedules a slide show for a bank of projectors.
+// Schedules a slide show for a bank of projectors, and previews it.
 data Options {
   storyboard: cli.File,  // the equipment and the timed cues
-  out: cli.File,         // the folder for the loading lists and the cue track
+  pictures: cli.File,    // the folder of PNG files that the storyboard names
+  out: cli.File,         // the folder for the loading lists, the cue track and the frames
+  step: Text = "0.1",    // the time from one preview frame to the next
+  from: Text = "0:00",   // the time of the first frame
+  to: Text?,             // leave out the frames after this time
+  no_frames: Bool,       // leave out all the frames
 }
 
-Options is cli.Cli { storyboard as "STORYBOARD", out as "OUT" }
+Options is cli.Cli {
+  storyboard as "STORYBOARD",
+  pictures as "PICTURES",
+  out as "OUT",
+  step as "--every TIME",
+  from as "--from TIME",
+  to as "--to TIME"
+}
 
 // Why a run stopped, with the message for the user.
 type Stop = does_not_fit(Text) | bad_input(Text) | write_failed(Text)
 
-fn track_file(out: Path) -> Path { "{out}/cues.bin" }
+fn read_time(option: Str, text: Str) -> Time fails Stop {
+  clock.parse(text)
+    else fail :bad_input("{option} takes a time such as 1:30.25, in whole hundredths of a second")
+}
 
-fn loading_file(out: Path) -> Path { "{out}/loading.txt" }
-
-// Reads a file, unless this run would go on to write over it.
-fn read_input(path: Path, out: Path) -> List<u8> fails Stop {
-  {
-    if io.is_same_file(path, track_file(out)) or io.is_same_file(path, loading_file(out)) {
-      fail Stop.bad_input("the output would replace {path}")
-    }
-
-    io.read(path)
-  } catch io.Error(e) {
-    fail :bad_input("{e}")
+fn Options.frames(self, end: Size) -> Frames fails Stop {
+  step = Span.of(read_time("--every", @step)) else fail :bad_input("--every can't be 0")
+  first = read_time("--from", @from)
+  last = if @to is some(text) { min(read_time("--to", text), end) } else { end }
+  if first > last {
+    fail :bad_input("--from is after {clock.format(last)}, where the frames end")
   }
+
+  Frames { first, step, count: if @no_frames { 0 } else { (last - first) / step + 1 } }
+}
+
+// Reads a file, and refuses one that this run could go on to write over.
+fn read_input(path: Path, out: Path) -> List<u8> fails Stop {
+  bytes = io.read(path) catch e { fail :bad_input("{e}") }
+  is_output = out_folder.is_output(path, out) catch e { fail :write_failed("{e}") }
+  if is_output { fail :bad_input("{path} is where the output goes") }
+  bytes
 }
 
 fn read_storyboard(path: Path, out: Path) -> Storyboard fails Stop {
   text = read_input(path, out).into_text() else fail :bad_input("the storyboard isn't UTF-8 text")
   storyboard.parse(text) catch mistake { fail :bad_input("{mistake}") }
+}
+
+fn read_slides(board: Storyboard, folder: Path, out: Path) -> List<Picture> fails Stop {
+  cores.map(board.pictures, name => {
+    path =
+      folder.inside(name) else fail Stop.bad_input("{name} isn't inside the folder of pictures")
+    picture = png_read.decode(read_input(path, out)) catch png_read.Unreadable(reason) {
+      fail Stop.bad_input("{name}: {reason.message}")
+    }
+
+    mount.to_slide(picture, board.slide_width, board.slide_height)
+  })
 }
 
 fn schedule(board: Storyboard) -> Show fails Stop {
@@ -49,30 +84,25 @@ fn schedule(board: Storyboard) -> Show fails Stop {
   }
 }
 
-// The old track goes first and the new one comes last, so a track is never found beside the loading
-// lists of another show.
-fn write_show(show: Show, out: Path) fails io.Error {
-  io.make_folders(out)
-  _lock = io.lock("{out}/")
-  io.remove(track_file(out))
-  io.save(loading_file(out), loading.lists(show))
-  io.save(track_file(out), show.track_bytes)
-}
-
-fn summary(show: Show) -> Text {
+fn summary(show: Show, frames: Frames) -> Text {
   cues = show.board.cues.size.with_noun("cue", "cues")
   slides = show.loading.sum(tray => tray.size).with_noun("slide", "slides")
   trays = show.loading.count(tray => not tray.is_empty()).with_noun("tray", "trays")
   rate = F64(show.track_bytes.size * clock.ticks_per_second) / F64(show.board.end)
   "{cues} in {clock.format(show.board.end)}, with {slides} in {trays}\n"
-    + "cue track: {show.track_bytes.size} bytes, {rate.to_fixed(1)} a second"
+    + "cue track: {show.track_bytes.size} bytes, {rate.to_fixed(1)} a second\n"
+    + "preview: {frames.count.with_noun("frame", "frames")}"
 }
 
+// Nothing is written until the show has been rehearsed and every picture has been read.
 fn run(options: Options) fails Stop {
   out = options.out.path()
-  show = schedule(read_storyboard(options.storyboard.path(), out))
-  write_show(show, out) catch e { fail :write_failed("{e}") }
-  Console.print(summary(show))
+  board = read_storyboard(options.storyboard.path(), out)
+  frames = options.frames(board.end)
+  show = schedule(board)
+  slides = read_slides(show.board, options.pictures.path(), out)
+  out_folder.write(out, show, slides, frames) catch e { fail :write_failed("{e}") }
+  Console.print(summary(show, frames))
 }
 
 fn report(exit_code: u8, message: Str) -> u8 {

@@ -2,10 +2,13 @@
 import server/scenarios {
   CommandResult, check_concurrent, read_file, read_file_bytes, run_command, write_file,
 }
+import ./picture { Color }
+import ./png_write
 
 const show_text = """
+  slide 2x2
   stack left 2
-  stack right 2
+  stack right 2 at 1,0
   0 left cut a.png
   1 left dissolve 1 b.png
   1 right cut a.png
@@ -13,14 +16,27 @@ const show_text = """
   5 end
   """
 
+fn flat_png(color: Color) -> List<u8> {
+  png_write.encode(Picture { width: 1, height: 1, rgb: copy color[..] })
+}
+
 fn with_tool(scene: fn()) {
-  other_text = "stack s 1\n0 s cut c.png\n1 end"
-  scenarios.run(
-    main,
-    autostart: false,
-    files: [("show.txt", show_text), ("other.txt", other_text)],
-    scene,
-  )
+  (red, green, blue) = (flat_png([255, 0, 0]), flat_png([0, 255, 0]), flat_png([0, 0, 255]))
+  files: List<(Str, [u8])> = [
+    ("show.txt", show_text.bytes),
+    ("other.txt", "slide 2x2\nstack s 1\n0 s cut c.png\n1 end".bytes),
+    ("art/a.png", red),
+    ("art/b.png", green),
+    ("art/c.png", blue),
+  ]
+
+  scenarios.run(main, autostart: false, files: files, scene)
+}
+
+// The left stack's own column, the one that the stacks share, and the right stack's own.
+fn screen_at(tick: Int) -> List<Color>? {
+  frame = png_read.decode(try read_file_bytes("out/frames/{tick.zero_pad(8)}.png"))
+  List.filled_by(3, x => frame.get(x, 1))
 }
 
 fn refusal(exit_code: u8, message: Str) -> CommandResult {
@@ -29,8 +45,9 @@ fn refusal(exit_code: u8, message: Str) -> CommandResult {
 
 test "a show's loading lists and cue track are written" with scenarios {
   with_tool(() => {
-    expect run_command("show.txt out") == CommandResult {
-      stdout: "4 cues in 0:05.00, with 4 slides in 3 trays\ncue track: 33 bytes, 6.6 a second\n",
+    expect run_command("show.txt art out") == CommandResult {
+      stdout: "4 cues in 0:05.00, with 4 slides in 3 trays\ncue track: 33 bytes, 6.6 a second\n"
+        + "preview: 51 frames\n",
     }
 
     expect read_file("out/loading.txt") == """
@@ -55,10 +72,59 @@ test "a show's loading lists and cue track are written" with scenarios {
   })
 }
 
+test "the frames show cuts, dissolves, overlaps and afterglow" with scenarios {
+  with_tool(() => {
+    expect run_command("show.txt art out --every 0.5").exit_code == 0
+    expect screen_at(0) == [[255, 0, 0], [255, 0, 0], [0, 0, 0]]
+    expect screen_at(150) == [[185, 181, 0], [255, 181, 0], [255, 0, 0]]
+    expect screen_at(200) == [[0, 255, 0], [255, 255, 0], [255, 0, 0]]
+    expect screen_at(400) == [[0, 94, 255], [255, 94, 255], [255, 0, 0]]
+    expect screen_at(500) == [[0, 0, 255], [255, 0, 255], [255, 0, 0]]
+  })
+}
+
+test "a run leaves just its own frames, and files that aren't frames" with scenarios {
+  with_tool(() => {
+    expect run_command("show.txt art out --every 0.01 --to 9").stdout.ends_with("501 frames\n")
+    expect screen_at(256) == screen_at(200) and screen_at(500) is not none
+    write_file("out/frames/best.png", "mine")
+
+    expect run_command("show.txt art out --from 1.95 --to 0:02.2").exit_code == 0
+    expect List.filled_by(600, tick => tick).filter(tick => screen_at(tick) is not none)
+      == [195, 205, 215]
+
+    expect run_command("show.txt art out --no-frames").stdout.ends_with("preview: 0 frames\n")
+    expect screen_at(195) is none and read_file("out/frames/best.png") == "mine"
+  })
+}
+
+test "times for frames that make no sense exit with 2" with scenarios {
+  with_tool(() => {
+    expect run_command("show.txt art out --every 0") == refusal(2, "--every can't be 0")
+    expect run_command("show.txt art out --from 6")
+      == refusal(2, "--from is after 0:05.00, where the frames end")
+    expect run_command("show.txt art out --to 1.001")
+      == refusal(2, "--to takes a time such as 1:30.25, in whole hundredths of a second")
+  })
+}
+
+test "a picture that can't be used exits with 2, and writes nothing" with scenarios {
+  with_tool(() => {
+    write_file("art/b.png", "a JPEG")
+    expect run_command("show.txt art out") == refusal(2, "b.png: it isn't a PNG file")
+    write_file("show.txt", "stack s 1\n0 s cut ../show.txt")
+    expect run_command("show.txt art out")
+      == refusal(2, "../show.txt isn't inside the folder of pictures")
+    write_file("show.txt", "stack s 1\n0 s cut d.png")
+    expect run_command("show.txt art out") == refusal(2, "\"art/d.png\": no such file or folder")
+    expect read_file("out/loading.txt") is none
+  })
+}
+
 test "a show that doesn't fit exits with 1, and writes nothing" with scenarios {
   with_tool(() => {
     write_file("show.txt", "stack s 1\n0 s cut a.png\n2 s cut b.png")
-    expect run_command("show.txt out") == refusal(
+    expect run_command("show.txt art out") == refusal(
       1,
       "line 3: the cue at 0:02.00 doesn't fit on s: b.png needs a projector, and all of them are lit",
     )
@@ -70,27 +136,32 @@ test "a show that doesn't fit exits with 1, and writes nothing" with scenarios {
 test "a storyboard that's wrong or missing exits with 2" with scenarios {
   with_tool(() => {
     write_file("show.txt", "stack s 2\n0 t cut a.png")
-    expect run_command("show.txt out") == refusal(2, "line 2: there's no stack named t")
+    expect run_command("show.txt art out") == refusal(2, "line 2: there's no stack named t")
     write_file("show.txt", [u8(0xff)])
-    expect run_command("show.txt out") == refusal(2, "the storyboard isn't UTF-8 text")
-    expect run_command("x out") == refusal(2, "\"x\": no such file or folder")
+    expect run_command("show.txt art out") == refusal(2, "the storyboard isn't UTF-8 text")
+    expect run_command("x art out") == refusal(2, "\"x\": no such file or folder")
   })
 }
 
 test "an input is never written over" with scenarios {
   with_tool(() => {
     write_file("loading.txt", show_text)
-    expect run_command("loading.txt .") == refusal(2, "the output would replace loading.txt")
+    expect run_command("loading.txt art .") == refusal(2, "loading.txt is where the output goes")
     expect read_file("loading.txt") == show_text
+
+    expect run_command("show.txt art out").exit_code == 0
+    write_file("show.txt", "stack s 1\n0 s cut 00000000.png")
+    expect run_command("show.txt out/frames out")
+      == refusal(2, "out/frames/00000000.png is where the output goes")
   })
 }
 
 test "output that can't be written exits with 3" with scenarios {
-  with_tool(() => { expect run_command("show.txt other.txt").exit_code == 3 })
+  with_tool(() => { expect run_command("show.txt art other.txt").exit_code == 3 })
 }
 
 test "two runs into one folder act as if one came after the other" with scenarios {
-  with_tool(() => check_concurrent("show.txt out", "other.txt out"))
+  with_tool(() => check_concurrent("show.txt art out --every 4", "other.txt art out --every 1"))
 }
 
 fn written_show() -> (List<u8>?, Text?) {
@@ -99,12 +170,12 @@ fn written_show() -> (List<u8>?, Text?) {
 
 test "whatever fails, a track is only found beside its own loading lists" with scenarios {
   with_tool(() => {
-    expect run_command("show.txt out").exit_code == 0
+    expect run_command("show.txt art out --every 4").exit_code == 0
     second = written_show()
-    expect run_command("other.txt out").exit_code == 0
+    expect run_command("other.txt art out --every 4").exit_code == 0
     first = written_show()
 
-    _ = simulate(() => run_command("show.txt out"))
+    _ = simulate(() => run_command("show.txt art out --every 4"))
     found = written_show()
     expect found.0 is none or found == first or found == second
   })

@@ -1,0 +1,70 @@
+// The folder that a show is written to.
+import cores
+import io
+import ./clock { Span }
+import ./loading
+import ./picture { Picture }
+import ./png_write
+import ./preview { Snapshot }
+import ./rehearsal { Show }
+
+fn track_file(out: Path) -> Path { "{out}/cues.bin" }
+
+fn loading_file(out: Path) -> Path { "{out}/loading.txt" }
+
+fn frames_folder(out: Path) -> Path { "{out}/frames" }
+
+// A frame is named for its tick, so the names sort in order of time.
+const frame_digits = 8
+
+fn frame_name(at: Size) -> Text { "{at.zero_pad(frame_digits)}.png" }
+
+fn is_frame_name(name: Str) -> Bool {
+  name.strip_suffix(".png") is some(stem)
+    and stem.size == frame_digits
+    and stem.bytes.all(byte => byte.is_digit())
+}
+
+// Whether writing a show to `out` could replace or remove this file.
+pub fn is_output(path: Path, out: Path) -> Bool fails io.Error {
+  io.is_same_file(path, track_file(out))
+    or io.is_same_file(path, loading_file(out))
+    or io.is_within(path, frames_folder(out))
+}
+
+// The ticks that get a preview frame.
+pub data Frames { first: Size, step: Span, count: Size }
+
+// The old track goes first and the new one comes last, so a track is never found beside the loading
+// lists of another show.
+pub fn write(out: Path, show: Show, slides: [Picture], frames: Frames) fails io.Error {
+  io.make_folders(frames_folder(out))
+  _lock = io.lock("{out}/")
+  io.remove(track_file(out))
+  for name in io.list_names(frames_folder(out)) {
+    if is_frame_name(name) { io.remove("{frames_folder(out)}/{name}", durable: false) }
+  }
+
+  write_frames(frames_folder(out), show, slides, frames)
+  io.save(loading_file(out), loading.lists(show))
+  io.save(track_file(out), show.track_bytes)
+}
+
+// The bank has to be run in order, and then a batch of its moments is drawn on all cores.
+fn write_frames(folder: Path, show: Show, slides: [Picture], frames: Frames) fails io.Error {
+  batch_size = 256
+  var bank = show.bank()
+  for start in 0..frames.count by batch_size {
+    var snapshots = List<Snapshot>()
+    for index in start..min(start + batch_size, frames.count) {
+      at = frames.first + index * frames.step
+      bank.run_through(at) catch refusal { panic("a rehearsed track was refused: {refusal}") }
+      snapshots.push(Snapshot { at, stations: bank.stations })
+    }
+
+    _ = cores.map(snapshots, snapshot => {
+      file = png_write.encode(preview.draw(show.board, slides, snapshot))
+      io.save("{folder}/{frame_name(snapshot.at)}", file, durable: false)
+    })
+  }
+}
