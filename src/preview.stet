@@ -1,6 +1,7 @@
-// Draws what the audience would see at a moment of the show.
+// Draws what the audience would see at a moment of the show, and the projectors below it.
 import ./bank { Station }
 import ./light { Beam }
+import ./panel
 import ./picture { Picture }
 import ./storyboard { Storyboard }
 
@@ -9,14 +10,17 @@ pub data Snapshot { at: Size, stations: List<Station> }
 
 // `slides` has the storyboard's pictures, at the size of a slide.
 pub fn draw(board: Storyboard, slides: [Picture], snapshot: Snapshot) -> Picture {
-  width = board.slide_width + (board.stacks.map(stack => stack.x).max() else 0)
-  height = board.slide_height + (board.stacks.map(stack => stack.y).max() else 0)
-  var frame = Picture.black(width, height)
+  screen_width = board.slide_width + (board.stacks.map(stack => stack.x).max() else 0)
+  screen_height = board.slide_height + (board.stacks.map(stack => stack.y).max() else 0)
+  width = max(screen_width, panel.least_width)
+
+  var frame = Picture.black(width, screen_height + panel.height(width, snapshot.stations.size))
   light.project(
     snapshot.stations.filter_map(station => beam_of(station, board)),
     slides,
     edit frame,
   )
+  panel.draw(edit frame, screen_height, snapshot.at, snapshot.stations)
   frame
 }
 
