@@ -1,0 +1,81 @@
+#!/usr/bin/env python3
+"""Runs the built program, $PROGRAM, on large shows, and reads its frames with another zlib."""
+import os
+import random
+import struct
+import subprocess
+import zlib
+
+WIDTH, HEIGHT = 48, 32
+STACKS = 5
+SLIDES_PER_STACK = 3 * 80
+
+
+def chunk(name, body):
+    return struct.pack(">I", len(body)) + name + body + struct.pack(">I", zlib.crc32(name + body))
+
+
+def rows_of(number):
+    noise = random.Random(number)
+    return [noise.randbytes(3 * WIDTH) for _ in range(HEIGHT)]
+
+
+def write_picture(number):
+    header = struct.pack(">IIBBBBB", WIDTH, HEIGHT, 8, 2, 0, 0, 0)
+    pixels = zlib.compress(b"".join(b"\0" + row for row in rows_of(number)))
+    with open(f"art/{number}.png", "wb") as file:
+        file.write(b"\x89PNG\r\n\x1a\n" + chunk(b"IHDR", header) + chunk(b"IDAT", pixels))
+        file.write(chunk(b"IEND", b""))
+
+
+def read_screen(tick):
+    with open(f"out/frames/{tick:08}.png", "rb") as file:
+        data = file.read()
+    (width,) = struct.unpack(">I", data[16:20])
+    stream = data[41:-16]
+    assert data[33:] == chunk(b"IDAT", stream) + chunk(b"IEND", b"")
+
+    filtered, stride = zlib.decompress(stream), 1 + 3 * width
+    rows = [bytes(3 * width)]
+    for start in range(0, HEIGHT * stride, stride):
+        assert filtered[start] == 2  # Each row is a difference from the one above.
+        differences = filtered[start + 1 : start + stride]
+        rows.append(bytes((up + change) % 256 for up, change in zip(rows[-1], differences)))
+    return rows[1:]
+
+
+def run(lines, *options):
+    with open("show.txt", "w") as file:
+        file.write("\n".join([f"slide {WIDTH}x{HEIGHT}"] + lines))
+    command = [os.environ["PROGRAM"], "show.txt", "art", "out", *options]
+    return subprocess.run(command, capture_output=True, text=True)
+
+
+def check_full_trays():
+    """Fifteen projectors show 1,200 slides in 24 minutes, and have no room for another."""
+    lines = [f"stack s{stack} 3 at {stack * WIDTH},0" for stack in range(STACKS)]
+    for number in range(STACKS * SLIDES_PER_STACK):
+        write_picture(number)
+        lines.append(f"{number // STACKS * 6} s{number % STACKS} dissolve 2 {number}.png")
+
+    result = run(lines, "--from", "2", "--every", "6")
+    assert result.stdout.startswith("1,200 cues in 23:56.00, with 1,200 slides in 15 trays"), result
+    assert os.path.getsize("out/cues.bin") < 24 * 60
+    for turn in range(SLIDES_PER_STACK):
+        pictures = [rows_of(turn * STACKS + stack) for stack in range(STACKS)]
+        assert read_screen(200 + 600 * turn) == [b"".join(row) for row in zip(*pictures)], turn
+
+    result = run(lines + ["24:00 s0 cut 0.png"])
+    assert result.returncode == 1 and "the cue at 24:00.00" in result.stderr, result
+
+
+def check_longest_show():
+    """An animation runs for as long as the clock can count, and its last step is still on time."""
+    result = run(["stack s 3", "0.99 s animate 1 x119999 0.png 1.png 2.png"], "--from", "99:59:57.98")
+    assert result.stdout.startswith("359,997 cues in 99:59:57.99"), result
+    assert [row[: 3 * WIDTH] for row in read_screen(35_999_798)] == rows_of(2)
+
+
+os.mkdir("art")
+check_full_trays()
+check_longest_show()
