@@ -19,7 +19,7 @@ pub fn to_slide(take picture: Picture, width: Extent, height: Extent) -> Picture
   for y in 0..fitted_height {
     sums.fill(0)
     each_covered(y, fitted_height, picture.height, (row, share) => {
-      for at, byte in picture.row(row) { sums[at] += share * light.from_byte(byte) }
+      add_light(picture.row(row), u32(share), edit sums)
     })
 
     for x in 0..fitted_width {
@@ -33,6 +33,13 @@ pub fn to_slide(take picture: Picture, width: Extent, height: Extent) -> Picture
   }
 
   slide
+}
+
+// A column's shares add up to the picture's height, so its sum is far too small to wrap.
+fn add_light(row: [u8], share: u32, edit sums: [Int]) {
+  require sums.size == row.size
+
+  for at, byte in row { sums[at] +%= Int(share) * light.from_byte(byte) }
 }
 
 // Visits the old rows or columns that a new one covers, with shares that add up to `old_count`.

@@ -66,17 +66,12 @@ pub fn decode(file: [u8]) -> Picture fails Unreadable {
 
   var picture = Picture.black(header.width, header.height), at = 0
   for pass in passes {
-    columns = header.columns_in(pass)
-    var above = List.filled(header.bytes_for(columns), u8(0))
+    var above = List.filled(header.bytes_for(header.columns_in(pass)), u8(0))
     for index in 0..header.rows_in(pass) {
       filter = rows[at]
       edit row = rows[at + 1..at + 1 + above.size]
       unfilter(filter, edit row, above, header.bytes_for(1))
-      for column in 0..columns {
-        color = contents.color_at(row, column)
-        picture.set(pass.left + column * pass.across, pass.top + index * pass.down, color)
-      }
-
+      contents.place_row(row, pass, pass.top + index * pass.down, edit picture)
       above.copy_from(row)
       at += 1 + above.size
     }
@@ -151,6 +146,19 @@ fn paeth(left: u8, above: u8, corner: u8) -> u8 {
   to_corner = (Int(left) + above - 2 * Int(corner)).abs()
   nearer = if to_above <= to_corner { above } else { corner }
   if to_left <= min(to_above, to_corner) { left } else { nearer }
+}
+
+fn Contents.place_row(self, row: [u8], pass: Pass, y: Size, edit picture: Picture)
+    fails Unreadable {
+  // Most photographs are already in the picture's own form.
+  if @header.kind == :rgb and @header.depth == 8 and @transparency.is_empty() and pass.across == 1 {
+    picture.rgb[y * row.size..(y + 1) * row.size].copy_from(row)
+    return
+  }
+
+  for column in 0..@header.columns_in(pass) {
+    picture.set(pass.left + column * pass.across, y, @color_at(row, column))
+  }
 }
 
 inline fn sample_at(row: [u8], index: Int, depth: Depth) -> Int {
