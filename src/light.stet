@@ -46,7 +46,7 @@ const gain_table =
 
 fn gain_at(level: Level, loss: Int) -> Gain {
   curve = unit_gain * level * level * (3 * full - 2 * level) / full.pow(3)
-  curve - curve * loss * (full - level).pow(2) / (100 * full.pow(2))
+  curve - curve * loss * (full - level).pow(3) / (100 * full.pow(3))
 }
 
 fn through_slide(byte: u8, gain: Gain) -> u16 {

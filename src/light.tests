@@ -24,7 +24,7 @@ test "light is added, and not bytes" {
 test "a dissolve between two equal slides holds its red, and is never brighter" {
   for level in 0..=full {
     [red, green, blue] = mix([([200; 3], level), ([200; 3], full - level)])
-    expect red == 200 and 170 < blue <= green <= red
+    expect red == 200 and 185 < blue <= green <= red
   }
 }
 
@@ -45,7 +45,7 @@ fn plain_pixel(beams: [Beam], slides: [Picture], x: Int, y: Int, color: Int) -> 
     value = F64(slide.get(x - beam.x, y - beam.y)[color]) / 255.0
     share = if value <= 0.04045 { value / 12.92 } else { ((value + 0.055) / 1.055).pow(2.4) }
     glow = F64(beam.glow) / 1000.0
-    tint = 1.0 - [0.0, 0.45, 0.85][color] * (1.0 - glow).powi(2)
+    tint = 1.0 - [0.0, 0.45, 0.85][color] * (1.0 - glow).powi(3)
     sum += share * glow * glow * (3.0 - 2.0 * glow) * tint
   }
 

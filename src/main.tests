@@ -76,9 +76,9 @@ test "the frames show cuts, dissolves, overlaps and afterglow" with scenarios {
   with_tool(() => {
     expect run_command("show.txt art out --every 0.5").exit_code == 0
     expect screen_at(0) == [[255, 0, 0], [255, 0, 0], [0, 0, 0]]
-    expect screen_at(150) == [[185, 181, 0], [255, 181, 0], [255, 0, 0]]
+    expect screen_at(150) == [[185, 185, 0], [255, 185, 0], [255, 0, 0]]
     expect screen_at(200) == [[0, 255, 0], [255, 255, 0], [255, 0, 0]]
-    expect screen_at(400) == [[0, 94, 255], [255, 94, 255], [255, 0, 0]]
+    expect screen_at(400) == [[0, 97, 255], [255, 97, 255], [255, 0, 0]]
     expect screen_at(500) == [[0, 0, 255], [255, 0, 255], [255, 0, 0]]
   })
 }
