@@ -2,8 +2,7 @@
 //
 // A picture's bytes aren't proportional to light, so each goes through a table to an amount of
 // light, and the sum goes back through another.
-import arrays
-import ./picture { Color, Picture }
+import ./picture { Color, Picture, color_by }
 import ./projector { Level, full }
 
 // An amount of light, where this much is the white of one lamp at full.
@@ -39,10 +38,13 @@ pub inline fn to_byte(amount: u16) -> u8 { byte_table[amount] }
 
 // A lamp follows an S-curve, so two that cross in a dissolve keep the same total of red. A cooler
 // filament is redder, and loses these percentages of each color by the time that it goes out.
-const color_losses = [0, 45, 85]
+const green_loss = 45
+const blue_loss = 85
+const gain_table = List.filled_by(full + 1, gains_at)
 
-const gain_table =
-  List.filled_by(full + 1, level => arrays.map(color_losses, loss => gain_at(level, loss)))
+fn gains_at(level: Int) -> [Gain; 3] {
+  [gain_at(level, 0), gain_at(level, green_loss), gain_at(level, blue_loss)]
+}
 
 fn gain_at(level: Level, loss: Int) -> Gain {
   curve = unit_gain * level * level * (3 * full - 2 * level) / full.pow(3)
@@ -55,7 +57,7 @@ fn through_slide(byte: u8, gain: Gain) -> u16 {
 
 // The color of a bare lamp.
 pub fn lamp_color(glow: Level) -> Color {
-  arrays.map(gain_table[glow], gain => to_byte(through_slide(255, gain)))
+  color_by(color => to_byte(through_slide(255, gain_table[glow][color])))
 }
 
 // The light of one projector: a slide, where its top left corner falls, and the glow of its lamp.

@@ -1,8 +1,7 @@
 // Makes a slide of a picture: it's scaled to fit, and masked with black where its shape is
 // different.
-import arrays
 import ./light
-import ./picture { Picture }
+import ./picture { Picture, color_by }
 import ./storyboard { Extent }
 
 pub fn to_slide(take picture: Picture, width: Extent, height: Extent) -> Picture {
@@ -28,7 +27,7 @@ pub fn to_slide(take picture: Picture, width: Extent, height: Extent) -> Picture
         for color in 0..3 { totals[color] += share * sums[3 * column + color] }
       })
 
-      slide.set(left + x, top + y, arrays.map(totals, total => light.to_byte(u16(total / area))))
+      slide.set(left + x, top + y, color_by(color => light.to_byte(u16(totals[color] / area))))
     }
   }
 

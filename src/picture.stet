@@ -6,6 +6,9 @@ pub data Picture { width: Size, height: Size, rgb: List<u8> }
 
 pub type Color = [u8; 3]
 
+// Makes a color from a function of 0 for red, 1 for green and 2 for blue.
+pub inline fn color_by(part: fn(Int) -> u8) -> Color { [part(0), part(1), part(2)] }
+
 pub fn Picture.black(width: Size, height: Size) -> Picture {
   Picture { width, height, rgb: List.filled(3 * width * height, u8(0)) }
 }

@@ -1,9 +1,8 @@
 // Reads any kind of PNG file. What's transparent becomes black, since it throws no light.
-import arrays
 import crc
 import cursor
 import ./inflate
-import ./picture { Color, Picture }
+import ./picture { Color, Picture, color_by }
 
 pub const signature: [u8] = [0x89, 'P', 'N', 'G', '\r', '\n', 0x1a, '\n']
 
@@ -201,5 +200,5 @@ inline fn Contents.color_at(self, row: [u8], column: Int) -> Color fails Unreada
 }
 
 fn over_black(color: Color, alpha: u8) -> Color {
-  arrays.map(color, value => u8((Int(value) * alpha + 127) / 255))
+  color_by(part => u8((Int(color[part]) * alpha + 127) / 255))
 }

@@ -19,7 +19,7 @@ fn stored_rgb(x: Int, y: Int) -> Color {
 }
 
 fn dimmed(color: Color, alpha: Int) -> Color {
-  arrays.map(color, value => u8((F64(value) * F64(alpha) / 255.0).round().to_int_clamped(0, 255)))
+  color_by(part => u8((F64(color[part]) * F64(alpha) / 255.0).round().to_int_clamped(0, 255)))
 }
 
 fn check_sample(name: Str, expected: fn(Int, Int) -> Color) {
