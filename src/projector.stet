@@ -1,4 +1,6 @@
 // One projector: a tray with a slow motor, and a lamp that's slow to warm up and to go dark.
+part changeover
+
 import ./clock { Span }
 
 // A lamp's brightness, in thousandths.

@@ -75,6 +75,10 @@ fn is_as_intended(stations: [Station], intent: Intent, picture: PictureId) -> Bo
 
 // Whether a stack shows all that it should, and nothing else.
 fn shows_just(stations: [Station], intent: Intent) -> Bool {
+  claim if result {
+    every picture: PictureId { level_shown(stations, picture) == intent.level_of(picture) }
+  }
+
   intent.before.all(slide => is_as_intended(stations, intent, slide.picture))
     and intent.after.all(slide => is_as_intended(stations, intent, slide.picture))
     and stations.all(station => {
