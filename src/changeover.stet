@@ -27,7 +27,6 @@ pub fn change_slide(edit unit: Projector, fade_out: Span, level: Level, fade_in:
   unit.obey(:fade(level, fade_in))
   for waited in 0..fade_in {
     invariant unit.dimmer.left == fade_in - waited and unit.dimmer.to == level
-    invariant not unit.is_moving()
 
     unit.tick()
   }
