@@ -26,7 +26,7 @@ pub type Problem =
   | too_many_slides                   // the scene has more slides than the stack has projectors
   | all_lit(PictureId)                // each projector has a slide of this scene or the one before
   | too_soon(PictureId, until: Size)  // a projector is changing its slide, and won't be in time
-  | trays_full(PictureId)             // the projectors that aren't lit have no slots left
+  | trays_full(PictureId)             // the projectors that could take it have no slots left
 
 pub data Trouble { cue: Cue, problem: Problem }
 
@@ -127,8 +127,15 @@ fn StackPlan.why_none_is_free(self, picture: PictureId, cue: Cue) -> Problem {
   idle = @trays.filter(tray => tray.gate() is some(gate) and level_in(in_use, gate.picture) == 0)
 
   if idle.is_empty() { return :all_lit(picture) }
-  ready = idle.filter(tray => not tray.is_full()).filter_map(tray => tray.ready_at()).min()
-  if ready is some(time) { :too_soon(picture, time) } else { :trays_full(picture) }
+
+  // If any is ready in time, it was only passed over for being full.
+  is_any_ready = idle.any(tray => tray.ready_at() is some(time) and time <= cue.at)
+  soonest = idle.filter(tray => not tray.is_full()).filter_map(tray => tray.ready_at()).min()
+  if not is_any_ready and soonest is some(time) {
+    :too_soon(picture, time)
+  } else {
+    :trays_full(picture)
+  }
 }
 
 // Says which cue is in trouble and why, in the storyboard's own terms.

@@ -65,6 +65,13 @@ test "trays fill to the last slot, and no further" {
     == "line 4: the cue at 0:20.00 doesn't fit on s: the projectors that are free for e have full trays"
 }
 
+// The first tray has a and c, and is idle. The second has only b, which has just gone out.
+test "a full tray is blamed, even if another projector would soon be ready" {
+  start = "tray 2\nstack s 2\n0 s animate 5 x1 a b b+c b\n20 s cut black\n"
+  expect loading_of(start) == [[0, 2], [1]]
+  expect trouble_in(start + "21 s cut d").ends_with("that are free for d have full trays")
+}
+
 test "a cue can't cut into the one before it" {
   expect trouble_in("stack s 3\n1 s dissolve 2 a\n3 s cut b") == "no trouble"
   expect trouble_in("stack s 3\n1 s dissolve 2 a\n2.99 s cut b")
@@ -135,4 +142,22 @@ test "the planner fits as many cues as any loading could" (drawn: Sketch) {
   }
 
   expect fitted == most_cues_that_fit(sketch)
+}
+
+type Slots = Int where 1 <= it <= 3
+
+test "small trays are never mistaken for too few projectors" (drawn: Sketch, slots: Slots) {
+  sketch = Sketch { ..drawn, steps: copy drawn.steps.first_items(12) }
+  if sketch.steps.is_empty() { return }
+
+  board = Storyboard { ..storyboard.parse(sketch.storyboard_text()), tray_size: slots }
+  planned = plan(board) catch trouble {
+    if trouble.problem is not :trays_full(_) {
+      expect trouble.cue.line - first_cue_line == most_cues_that_fit(sketch)
+    }
+
+    return
+  }
+
+  expect planned.loading().all(tray => tray.size <= slots)
 }
