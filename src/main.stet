@@ -77,7 +77,7 @@ fn read_slides(board: Storyboard, folder: Path, out: Path) -> List<Picture> fail
   })
 }
 
-fn schedule(board: Storyboard) -> Show fails Stop {
+fn schedule(take board: Storyboard) -> Show fails Stop {
   plan = planner.plan(board) catch trouble { fail :does_not_fit(trouble.describe(board)) }
   rehearsal.rehearse(board, plan.loading(), track.encode(plan.track)) catch flaw {
     panic("the planner's own track failed its rehearsal: {flaw}")
