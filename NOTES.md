@@ -8,11 +8,36 @@ SPEC.md is a short brief, so these were decided here.
   slide costs the afterglow, the travel and the warmup, one after the other.
 - **May a tray go backward?** No. A picture that comes back after its tray has moved on needs a second
   copy, which the loading list shows.
+- **How hard should the planner try to save slots?** It gives a new slide to the emptiest tray that's
+  free, and doesn't look ahead. So it may report full trays where a cleverer loading would just fit.
+- **Which pictures?** PNG files only, of any kind.
 
 ## Rules that must always hold
 1. A tray never moves while its lamp is visibly glowing.
 2. Every cue shows the slides that I asked for, as bright as I asked, at the time that I wrote.
 3. If my show doesn't fit, I'm told the first cue that's in trouble. No cue is moved to make it fit.
-4. I'm never told that I have too few projectors when some other loading would have worked.
+4. I'm never told that no projector is free when some other loading would have had one.
 5. The loading lists fit my trays, and belong to the cue track that's beside them.
 6. The preview shows what the cue track really does, with the lamps' light added together.
+
+## Other rules
+- Times are in whole hundredths of a second. A finer one is refused, and never rounded.
+- The track starts one warmup before 0:00, with each tray's first slide already in the gate.
+- A tray may move once its fade out is over and the whole afterglow has passed since that fade began,
+  even if the lamp wasn't at full. It moves as soon as it may, and its lamp warms as late as it may.
+- A lamp stays warm, and unseen, until its tray next moves.
+- A cue can't start until the dissolve or animation before it on its stack has finished.
+- With no `end`, a show runs until its last fade and afterglow are over. An `end` before a cue has
+  finished is a mistake in the storyboard.
+- A lamp's light follows an S-curve of its dimmer, so 50% gives about half and 25% about a sixth. It
+  reddens as it dims. After a cut it glows at a quarter of its level, which fades over the afterglow.
+- Light that adds up to more than white is shown as white.
+- A picture keeps its shape, and is centered on black. What's transparent is black. Color profiles are
+  ignored, and every picture is taken as sRGB.
+- A picture's name is a path inside PICTURES, and can't have a space, `+` or `#`.
+- A show that doesn't fit, or a bad input, leaves OUT as it was. Any other run removes the earlier
+  frames in OUT/frames, which are the files named with eight digits and .png.
+- A run is refused if an input is one of its outputs, or is in OUT/frames.
+- Frames aren't synced to disk, so run again after a power cut.
+- The clock and the preview's panel set these limits: times up to 99:59:59.99, 99 projectors in a
+  stack, 999 slots in a tray, and sizes and places up to 9999 pixels.
