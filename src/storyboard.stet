@@ -36,6 +36,28 @@ pub data Storyboard {
   end: Size = 0,              // the last tick of the show
 }
 
+// What the planner and the rehearsal rely on.
+pub spec fn Storyboard.is_well_formed(self) -> Bool {
+  @has_sound_cues() and every later in 0..@cues.size {
+    every earlier in 0..later { @cues[earlier].at <= @cues[later].at }
+  }
+}
+
+spec fn Storyboard.has_sound_cues(self) -> Bool {
+  every cue in @cues {
+    cue.stack < @stacks.size
+      and cue.fade <= cue.length
+      and cue.at + cue.length <= @end
+      and is_scene(cue.scene, @pictures.size)
+  }
+}
+
+// Whether the slides are different pictures of the storyboard's, and none is dimmed to nothing.
+pub spec fn is_scene(scene: [Slide], picture_count: Int) -> Bool {
+  scene.all_distinct(slide => slide.picture)
+    and every slide in scene { slide.picture < picture_count and slide.level > 0 }
+}
+
 // The level at which a scene shows a picture, which is 0 if it doesn't have it.
 pub fn level_in(scene: [Slide], picture: PictureId) -> Level {
   scene.first_where(slide => slide.picture == picture)?.level else 0
@@ -55,8 +77,14 @@ type Reader {
   latest_time: Time = 0,
   has_ended: Bool = false,
 }
+  claim @board.has_sound_cues()
+  claim every _, picture in @picture_ids { picture < @board.pictures.size }
 
 pub fn parse(text: Str) -> Storyboard fails Mistake {
+  claim never panics
+  claim terminates
+  claim if succeeds { result.is_well_formed() }
+
   var reader = Reader {}
   for line in text.trim_prefix("\u{feff}").lines() {
     reader.line += 1
@@ -192,6 +220,8 @@ fn Reader.add_animation(edit self, stack: Str, at: Time, step: Span, count: Str,
 }
 
 fn Reader.add_cue(edit self, stack_name: Str, at: Time, fade: Span, length: Span, scene_text: Str) {
+  require fade <= length
+
   stack = @find_stack(stack_name) else fail @mistake("there's no stack named {stack_name}")
   scene = @read_scene(scene_text)
   @board.cues.push(Cue { line: @line, stack, at, fade, length, scene })
@@ -200,6 +230,8 @@ fn Reader.add_cue(edit self, stack_name: Str, at: Time, fade: Span, length: Span
 
 // Reads `black`, or slides such as valley.png+title.png@60%.
 fn Reader.read_scene(edit self, text: Str) -> List<Slide> {
+  claim if succeeds { is_scene(result, @board.pictures.size) }
+
   var scene = List<Slide>()
   if text == "black" { return scene }
 
