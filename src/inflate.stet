@@ -8,6 +8,8 @@ pub type Damaged {}
 const best_ratio = 1032
 
 pub fn decompress(stream: [u8], size: Size) -> List<u8> fails Damaged {
+  claim never panics
+  claim terminates
   claim if succeeds { result.size == size }
 
   header = stream.be16(0) else fail Damaged {}
@@ -17,6 +19,9 @@ pub fn decompress(stream: [u8], size: Size) -> List<u8> fails Damaged {
   var out = List.filled(size, u8(0)), filled: Size = 0
   var bits = Bits { bytes: stream, next: 2 }
   loop {
+    decreases max(8 * stream.size + 1 - bits.position(), 0)
+
+    if bits.next_whole_byte() > stream.size { fail Damaged {} }
     is_last = bits.read(1) == 1
     filled = match bits.read(2) {
       0 => copy_stored(edit bits, edit out, filled)
@@ -40,6 +45,9 @@ type Bits {
   count: Int where 0 <= it < 64 = 0,
 }
 
+// How many bits have been read.
+spec fn Bits.position(self) -> Int { 8 * @next - @count }
+
 // Leaves at least 56 bits in the buffer, which is enough for a whole match.
 inline fn Bits.refill(edit self) {
   var next: Int = @next, count: Int = @count
@@ -57,6 +65,10 @@ inline fn Bits.pop(edit self, width: Int) -> Int {
 }
 
 fn Bits.read(edit self, width: Int) -> Int {
+  require 0 <= width <= zlib.max_code_bits
+
+  claim @position() == (old self).position() + width and 0 <= result < 1 << width
+
   @refill()
   @pop(width)
 }
@@ -68,6 +80,12 @@ fn Bits.next_whole_byte(self) -> Int { @next - @count / 8 }
 type Table { entries: List<u16> } where entries.size.is_power_of_two()
 
 fn Table.new(lengths: [CodeBits]) -> Table fails Damaged {
+  require lengths.size <= 288
+
+  claim if succeeds {
+    every entry in result.entries { entry / 16 < max(lengths.size, 1) }
+  }
+
   codes = zlib.codes_for(lengths) else fail Damaged {}
   var entries = List.filled(1 << (lengths.max() else 0), u16(0))
   for symbol, length in lengths {
@@ -106,14 +124,24 @@ const fixed_codes = Codes {
 }
 
 fn read_codes(edit bits: Bits) -> Codes fails Damaged {
+  claim if succeeds { 0 <= bits.position() - (old bits).position() <= 10_000 }
+
   symbol_count = bits.read(5) + 257
   total = symbol_count + bits.read(5) + 1
   var header_lengths = [CodeBits(0); 19]
-  for symbol in zlib.header_order[..bits.read(4) + 4] { header_lengths[symbol] = u8(bits.read(3)) }
+  for index, symbol in zlib.header_order[..bits.read(4) + 4] {
+    invariant bits.position() == (old bits).position() + 14 + 3 * index
+
+    header_lengths[symbol] = u8(bits.read(3))
+  }
 
   header_table = Table(header_lengths)
   var lengths = List<CodeBits>()
   while lengths.size < total {
+    invariant (old bits).position()
+      <= bits.position()
+      <= (old bits).position() + 80 + 22 * lengths.size
+
     bits.refill()
     match bits.pop_symbol(header_table) {
       16 => lengths.grow_by(3 + bits.pop(2), lengths.last() else fail Damaged {})
@@ -140,8 +168,14 @@ fn copy_stored(edit bits: Bits, edit out: [u8], start: Size) -> Size fails Damag
 }
 
 fn unpack_block(edit bits: Bits, codes: Codes, edit out: [u8], start: Size) -> Size fails Damaged {
+  claim if succeeds { (old bits).position() <= bits.position() }
+
   var at = start
   loop {
+    // Each turn adds a byte or more, so the position can't overflow even among the zeros past the
+    // stream's end.
+    invariant (old bits).position() <= bits.position() <= (old bits).position() + 56 * (at - start)
+
     bits.refill()
     symbol = bits.pop_symbol(codes.symbols)
     if symbol == end_of_block { return at }
