@@ -23,12 +23,17 @@ table Kind   | code: u8 | channels: Int | depths: [u8] {
 type Side = Int where 1 <= it < 1 << 31
 type Depth = Int where 1 <= it <= 16
 
+// A list has no room for more bytes than this, on any machine.
+const most_bytes = 1 << 48
+
 data Header { width: Side, height: Side, depth: Depth, kind: Kind, is_interlaced: Bool }
+  where width * height <= most_bytes / 3, depth is 1 | 2 | 4 | 8 | 16
 
 data Contents { header: Header, palette: [u8] = [], transparency: [u8] = [], stream: List<u8> = [] }
 
 // Some of the pixels, on a grid. An interlaced file has seven of these, and any other has one.
 data Pass { left: Int, top: Int, across: Int, down: Int }
+  where 0 <= left < across <= 8, 0 <= top < down <= 8
 
 const whole_passes: List<Pass> = [Pass { left: 0, top: 0, across: 1, down: 1 }]
 
@@ -42,41 +47,77 @@ const interlaced_passes: List<Pass> = [
   Pass { left: 0, top: 1, across: 1, down: 2 },
 ]
 
-fn Header.columns_in(self, pass: Pass) -> Int { (@width - pass.left).ceil_div(pass.across) }
+fn Header.columns_in(self, pass: Pass) -> Int {
+  claim 0 <= result <= @width and pass.left + (result - 1) * pass.across < @width
+
+  (@width - pass.left).ceil_div(pass.across)
+}
 
 fn Header.rows_in(self, pass: Pass) -> Int {
+  claim 0 <= result <= @height and pass.top + (result - 1) * pass.down < @height
+
   if @columns_in(pass) == 0 { 0 } else { (@height - pass.top).ceil_div(pass.down) }
 }
 
-fn Header.bytes_for(self, pixels: Int) -> Int { (pixels * @kind.channels * @depth).ceil_div(8) }
+fn Header.bytes_for(self, pixels: Int) -> Int {
+  claim if pixels >= 0 { 0 <= result <= 8 * pixels }
+
+  (pixels * @kind.channels * @depth).ceil_div(8)
+}
+
+// The bytes of a pass. Each row starts with one that names its filter.
+fn Header.size_of(self, pass: Pass) -> Int {
+  claim never panics
+  claim 0 <= result <= 3 * most_bytes
+
+  rows = @rows_in(pass)
+  row_size = 1 + @bytes_for(@columns_in(pass))
+  prove 1 <= row_size <= 9 * @width
+  prove rows * row_size <= 9 * (@width * @height)
+  rows * row_size
+}
 
 pub fn decode(file: [u8]) -> Picture fails Unreadable {
+  claim never panics
+  claim terminates
+
   chunks = file.strip_prefix(signature) else fail :not_png
   contents = read_chunks(chunks) catch cursor.Error(_) { fail :cut_short }
   header = contents.header
   passes = if header.is_interlaced { interlaced_passes } else { whole_passes }
+  sizes = passes.map(pass => header.size_of(pass))
+  prove sizes.size <= 7 and every size in sizes { 0 <= size <= 3 * most_bytes }
+  var rows = inflate.decompress(contents.stream, sizes.sum()) catch _ { fail :damaged }
 
-  // Each row starts with a byte that names its filter.
-  size =
-    passes.sum(pass => i128(header.rows_in(pass)) * (1 + header.bytes_for(header.columns_in(pass))))
-  var rows = inflate.decompress(contents.stream, Size.of(size) else fail :damaged) catch _ {
-    fail :damaged
-  }
-
+  prove 3 * header.width * header.height <= most_bytes
   var picture = Picture.black(header.width, header.height), at = 0
-  for pass in passes {
-    var above = List.filled(header.bytes_for(header.columns_in(pass)), u8(0))
-    for index in 0..header.rows_in(pass) {
-      filter = rows[at]
-      edit row = rows[at + 1..at + 1 + above.size]
-      unfilter(filter, edit row, above, header.bytes_for(1))
-      contents.place_row(row, pass, pass.top + index * pass.down, edit picture)
-      above.copy_from(row)
-      at += 1 + above.size
-    }
+  for index, pass in passes {
+    invariant at == sizes[..index].sum()
+
+    end = at + sizes[index]
+    prove end == sizes[..index + 1].sum() <= sizes.sum()
+    contents.place_pass(edit rows[at..end], pass, edit picture)
+    at = end
   }
 
   picture
+}
+
+fn Contents.place_pass(self, edit rows: [u8], pass: Pass, edit picture: Picture) fails Unreadable {
+  require rows.size == @header.size_of(pass)
+  require picture.width == @header.width, picture.height == @header.height
+
+  claim never panics
+
+  var above = List.filled(@header.bytes_for(@header.columns_in(pass)), u8(0))
+  for index in 0..@header.rows_in(pass) {
+    at = index * (1 + above.size)
+    filter = rows[at]
+    edit row = rows[at + 1..at + 1 + above.size]
+    unfilter(filter, edit row, above, @header.bytes_for(1))
+    @place_row(row, pass, pass.top + index * pass.down, edit picture)
+    above.copy_from(row)
+  }
 }
 
 fn read_chunks(chunks: [u8]) -> Contents fails Unreadable | cursor.Error {
@@ -113,6 +154,7 @@ fn parse_header(body: [u8]) -> Header? {
 
   width = try Side.of(try body.be32(0))
   height = try Side.of(try body.be32(4))
+  if width * height > most_bytes / 3 { return none }
   Header { width, height, depth, kind, is_interlaced: interlace == 1 }
 }
 
@@ -149,6 +191,11 @@ fn paeth(left: u8, above: u8, corner: u8) -> u8 {
 
 fn Contents.place_row(self, row: [u8], pass: Pass, y: Size, edit picture: Picture)
     fails Unreadable {
+  require row.size == @header.bytes_for(@header.columns_in(pass)), y < picture.height
+  require picture.width == @header.width
+
+  claim never panics
+
   // Most photographs are already in the picture's own form.
   if @header.kind == :rgb and @header.depth == 8 and @transparency.is_empty() and pass.across == 1 {
     picture.rgb[y * row.size..(y + 1) * row.size].copy_from(row)
