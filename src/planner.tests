@@ -1,5 +1,5 @@
-import ./sketches { Name, Sketch, first_cue_line }
-import ./storyboard
+import ./sketches { Name, Sketch, Step }
+import ./storyboard { TraySize }
 
 // A change of slide takes 0.4 + 1.2 + 0.3 seconds with the usual timing.
 fn plan_of(text: Str) -> Plan { plan(storyboard.parse(text)) }
@@ -94,25 +94,37 @@ test "the first trouble is the earliest, whatever its line or stack" {
 // A model of one projector: the picture in its gate, and when it could show another.
 data Gate { name: Name? = none, ready: Int? = 0 }
 
-// Tries every way of giving slides to projectors, and returns how many cues the best way fits.
-fn most_cues_that_fit(sketch: Sketch) -> Int {
-  var banks = Set.of([List.filled(sketch.projectors, Gate {})])
-  for index, step in sketch.steps {
-    at = sketch.start_of(index)
-    ready = at + max(step.fade, sketch.afterglow) + sketch.travel + sketch.warmup
-    wanted = Name.all.filter(name => step.scene.percent_of(name) > 0)
+// When a projector that a step fades out could show another picture.
+fn ready_after(step: Step, sketch: Sketch) -> Int {
+  step.at + max(step.fade, sketch.afterglow) + sketch.travel + sketch.warmup
+}
+
+fn overlaps(step: Step, earlier: [Step]) -> Bool {
+  earlier.any(other => other.stack == step.stack and step.at < other.at + other.length)
+}
+
+// Tries every way of giving slides to projectors, with no limit on slots, and returns how many
+// steps the best way fits.
+fn most_steps_that_fit(sketch: Sketch) -> Int {
+  steps = sketch.steps()
+  var banks = sketch.stacks.map(size => Set.of([List.filled(size, Gate {})]))
+  for index, step in steps {
+    ready = ready_after(step, sketch)
     var next = Set<List<Gate>>()
-    for bank in banks {
+    for bank in banks[step.stack] {
       var ways: List<List<Gate>> = [bank.map(gate => Gate { ..gate, ready: gate.ready else ready })]
-      for name in wanted { ways = ways.flat_map(way => ways_to_show(way, name, at)) }
+      for name in step.scene.names() {
+        ways = ways.flat_map(way => ways_to_show(way, name, step.at))
+      }
+
       next.extend(ways)
     }
 
-    if next.is_empty() { return index }
-    banks = next
+    if next.is_empty() or overlaps(step, steps[..index]) { return index }
+    banks[step.stack] = next
   }
 
-  sketch.steps.size
+  steps.size
 }
 
 fn ways_to_show(bank: [Gate], name: Name, at: Int) -> List<List<Gate>> {
@@ -132,32 +144,43 @@ fn ways_to_show(bank: [Gate], name: Name, at: Int) -> List<List<Gate>> {
   ways
 }
 
-test "the planner fits as many cues as any loading could" (drawn: Sketch) {
-  sketch = Sketch { ..drawn, steps: copy drawn.steps.first_items(12) }
-  if sketch.steps.is_empty() { return }
-
-  var fitted = sketch.steps.size
-  _ = plan(storyboard.parse(sketch.storyboard_text())) catch Trouble(trouble) {
-    fitted = trouble.cue.line - first_cue_line
+// Returns the position among the sketch's steps of the cue that's reported, and its problem.
+fn report_on(sketch: Sketch, slots: TraySize) -> (Size, Problem)? {
+  board = Storyboard { ..storyboard.parse(sketch.storyboard_text()), tray_size: slots }
+  planned = plan(board) catch trouble {
+    line = trouble.cue.line - sketch.first_cue_line()
+    index = sketch.steps().find_where(step => step.line == line and step.at == trouble.cue.at)
+    return (index else panic("the sketch has no such cue"), trouble.problem)
   }
 
-  expect fitted == most_cues_that_fit(sketch)
+  expect planned.loading().all(tray => tray.size <= slots)
+  none
+}
+
+// Each line that's in trouble is taken out in turn, so that one show tries many reports.
+test "the cue that's reported is the first that no loading could fit" (drawn: Sketch) {
+  var sketch = Sketch { ..drawn, lines: copy drawn.lines.first_items(12) }
+  while not sketch.lines.is_empty() {
+    steps = sketch.steps()
+    (index, problem) = report_on(sketch, 999) else {
+      expect most_steps_that_fit(sketch) == steps.size
+      return
+    }
+
+    expect index == most_steps_that_fit(sketch)
+    expect (problem is :overlap(_, _)) == overlaps(steps[index], steps[..index])
+    expect problem is not :trays_full(_)
+    _ = sketch.lines.remove(steps[index].line)
+  }
 }
 
 type Slots = Int where 1 <= it <= 3
 
 test "small trays are never mistaken for too few projectors" (drawn: Sketch, slots: Slots) {
-  sketch = Sketch { ..drawn, steps: copy drawn.steps.first_items(12) }
-  if sketch.steps.is_empty() { return }
-
-  board = Storyboard { ..storyboard.parse(sketch.storyboard_text()), tray_size: slots }
-  planned = plan(board) catch trouble {
-    if trouble.problem is not :trays_full(_) {
-      expect trouble.cue.line - first_cue_line == most_cues_that_fit(sketch)
-    }
-
-    return
+  var sketch = Sketch { ..drawn, lines: copy drawn.lines.first_items(12) }
+  while not sketch.lines.is_empty() {
+    (index, problem) = report_on(sketch, slots) else return
+    if problem is not :trays_full(_) { expect index == most_steps_that_fit(sketch) }
+    _ = sketch.lines.remove(sketch.steps()[index].line)
   }
-
-  expect planned.loading().all(tray => tray.size <= slots)
 }

@@ -1,5 +1,5 @@
 import ./planner { Plan, Trouble }
-import ./sketches { Name, Sketch, first_cue_line }
+import ./sketches { Name, Sketch }
 import ./storyboard
 
 // Its orders are those in the planner's first test. The sixth moves the first tray at 0:03.
@@ -54,10 +54,10 @@ test "bytes that aren't a track are caught" {
 
 // Rehearses as much of a sketch as the planner can fit.
 fn show_of(edit sketch: Sketch) -> Show? {
-  while not sketch.steps.is_empty() {
+  while not sketch.lines.is_empty() {
     board = storyboard.parse(sketch.storyboard_text())
     plan = planner.plan(board) catch trouble {
-      _ = sketch.steps.remove(trouble.cue.line - first_cue_line)
+      _ = sketch.lines.remove(trouble.cue.line - sketch.first_cue_line())
       continue
     }
 
@@ -71,6 +71,7 @@ fn show_of(edit sketch: Sketch) -> Show? {
 test "whatever is planned lands on cue, and no tray moves in the light" (drawn: Sketch) {
   var sketch = drawn
   show = show_of(edit sketch) else return
+  steps = sketch.steps()
   var bank = show.bank()
   for now in 0..=show.board.end {
     before = bank.stations
@@ -81,12 +82,14 @@ test "whatever is planned lands on cue, and no tray moves in the light" (drawn: 
       if has_moved or station.projector.is_moving() { expect station.projector.glow() == 0 }
     }
 
-    for index, step in sketch.steps {
-      if now != sketch.start_of(index) + step.fade - 1 { continue }
+    for step in steps {
+      if now != step.at + step.fade - 1 { continue }
       for name in Name.all {
         picture = show.board.pictures.find(name.name)
-        holders =
-          bank.stations.filter(station => picture is not none and station.picture() == picture)
+        holders = bank.stations.filter(station => {
+          station.stack == step.stack and picture is not none and station.picture() == picture
+        })
+
         expect holders.sum(station => station.projector.level()) == 10 * step.scene.percent_of(name)
       }
     }

@@ -3,25 +3,51 @@
 import ./clock
 
 pub type Ticks = Int where 1 <= it <= 6
-pub type Gap = Int where 0 <= it <= 12
+pub type Gap = Int where -2 <= it <= 12
 pub type Projectors = Int where 1 <= it <= 4
+pub type Stacks = List<Projectors> where 1 <= it.size <= 3
+pub type Rounds = Int where 1 <= it <= 2
 pub type Name = a | b | c | d | e
 pub type Percent = Int where 1 <= it <= 100
 pub type Scene = black | one(Name) | pair(Name, Name, Percent)
+pub type Scenes = List<Scene> where 1 <= it.size <= 3
+pub type Action = cut(Scene) | dissolve(Ticks, Scene) | animate(Ticks, Rounds, Scenes)
 
-// A dissolve, which starts `gap` ticks after the one before it has finished.
-pub data Step { gap: Gap, fade: Ticks, scene: Scene }
+// A line of the storyboard. It starts `gap` ticks after its stack's last line has finished, so a
+// negative gap makes them overlap, but never before the line above it.
+pub data Line { stack: u8, gap: Gap, action: Action }
 
 pub data Sketch {
   travel: Ticks,
   warmup: Ticks,
   afterglow: Ticks,
-  projectors: Projectors,
-  steps: List<Step>,
+  stacks: Stacks,
+  lines: List<Line>,
 }
 
-pub fn Sketch.start_of(self, index: Size) -> Int {
-  @steps[..index].sum(step => step.gap + step.fade) + @steps[index].gap
+// A cut, a dissolve or one step of an animation. `line` is its position in Sketch.lines.
+pub data Step { line: Size, stack: Size, at: Size, fade: Ticks, length: Ticks, scene: Scene }
+
+// Works out the steps without the storyboard's reader, in order of time and then of line.
+pub fn Sketch.steps(self) -> List<Step> {
+  var steps = List<Step>(), free_at = List.filled(@stacks.size, 0), start = 0
+  for index, line in @lines {
+    stack = Int(line.stack) % @stacks.size
+    start = max(start, free_at[stack] + line.gap)
+    step = Step { line: index, stack, at: start, fade: 1, length: 1, scene: :black }
+    match line.action {
+      :cut(scene) => steps.push(Step { ..step, scene })
+      :dissolve(fade, scene) => steps.push(Step { ..step, fade, length: fade, scene })
+      :animate(length, rounds, scenes) => for turn in 0..rounds * scenes.size {
+        scene = scenes[turn % scenes.size]
+        steps.push(Step { ..step, at: start + turn * length, length, scene })
+      }
+    }
+
+    free_at[stack] = steps[steps.size - 1].at + steps[steps.size - 1].length
+  }
+
+  steps.sorted_by(step => (step.at, step.line))
 }
 
 pub fn Scene.percent_of(self, name: Name) -> Int {
@@ -32,16 +58,34 @@ pub fn Scene.percent_of(self, name: Name) -> Int {
   }
 }
 
-pub const first_cue_line = 5
+pub fn Scene.names(self) -> List<Name> { Name.all.filter(name => @percent_of(name) > 0) }
+
+fn Scene.spelling(self) -> Text {
+  slides = @names().map(name => "{name.name}@{@percent_of(name)}%")
+  if slides.is_empty() { "black" } else { slides.join("+") }
+}
+
+fn Action.spelling(self) -> Text {
+  match self {
+    :cut(scene) => "cut {scene.spelling()}"
+    :dissolve(fade, scene) => "dissolve {clock.format(fade)} {scene.spelling()}"
+    :animate(step, rounds, scenes) =>
+      "animate {clock.format(step)} x{rounds} {scenes.map(scene => scene.spelling()).join(" ")}"
+  }
+}
+
+// The storyboard's line for the first of Sketch.lines.
+pub fn Sketch.first_cue_line(self) -> Int { 4 + @stacks.size }
 
 pub fn Sketch.storyboard_text(self) -> Text {
   var text = "travel {clock.format(@travel)}\nwarmup {clock.format(@warmup)}\n"
-  text.add("afterglow {clock.format(@afterglow)}\nstack s {@projectors}\n")
-  for index, step in @steps {
-    shown = Name.all.filter(name => step.scene.percent_of(name) > 0)
-    slides = shown.map(name => "{name.name}@{step.scene.percent_of(name)}%")
-    scene = if shown.is_empty() { "black" } else { slides.join("+") }
-    text.add("{clock.format(@start_of(index))} s dissolve {clock.format(step.fade)} {scene}\n")
+  text.add("afterglow {clock.format(@afterglow)}\n")
+  for stack, projectors in @stacks { text.add("stack s{stack} {projectors}\n") }
+
+  steps = @steps()
+  for index, line in @lines {
+    first = steps.first_where(step => step.line == index) else panic("each line has a step")
+    text.add("{clock.format(first.at)} s{first.stack} {line.action.spelling()}\n")
   }
 
   text
