@@ -10,13 +10,19 @@ SPEC.md is a short brief, so these were decided here.
   copy, which the loading list shows.
 - **How hard should the planner try to save slots?** It gives a new slide to the emptiest tray that's
   free, and doesn't look ahead. So it may report full trays where a cleverer loading would just fit.
+  With `tray 2` and `stack s 3`, it refuses `0 s animate 5 x1 a b c d a e f` at f, though the trays
+  a f, b d and c e would play it.
 - **Which pictures?** PNG files only, of any kind.
 
 ## Rules that must always hold
 1. A tray never moves while its lamp is visibly glowing.
 2. Every cue shows the slides that I asked for, as bright as I asked, at the time that I wrote.
 3. If my show doesn't fit, I'm told the first cue that's in trouble. No cue is moved to make it fit.
-4. I'm never told that no projector is free when some other loading would have had one.
+4. Unless I'm told that trays are full, no other loading would have played the cue that's reported,
+   even with larger trays. Full trays are only about the planner's own loading, in which a picture
+   stays in its gate and a new one goes to the emptiest tray that's ready, or the first of those. I'm
+   told so when a slide can't be loaded, and either a projector is ready but full, or some are idle
+   and all of those are full. Another loading may then still play my show.
 5. The loading lists fit my trays, and belong to the cue track that's beside them.
 6. The preview shows what the cue track really does, with the lamps' light added together.
 

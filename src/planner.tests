@@ -1,3 +1,4 @@
+import ./rehearsal
 import ./sketches { Name, Sketch, Step }
 import ./storyboard { TraySize }
 
@@ -176,11 +177,93 @@ test "the cue that's reported is the first that no loading could fit" (drawn: Sk
 
 type Slots = Int where 1 <= it <= 3
 
-test "small trays are never mistaken for too few projectors" (drawn: Sketch, slots: Slots) {
+// A model of one projector that also counts its slides.
+data Loaded { gate: Gate = Gate {}, used: Size = 0 }
+
+// Loads the trays as rule 4 in NOTES.md says: a picture stays in its gate, and a new one goes to
+// the emptiest tray that's ready. Returns the first step that doesn't fit, and whether slots are to
+// blame.
+fn first_left_out(sketch: Sketch, slots: Slots) -> (Size, Bool)? {
+  steps = sketch.steps()
+  var banks = sketch.stacks.map(size => List.filled(size, Loaded {}))
+  for index, step in steps {
+    edit bank = banks[step.stack]
+    wanted = step.scene.names()
+    if overlaps(step, steps[..index]) or wanted.size > bank.size { return (index, false) }
+
+    was_dark = bank.map(unit => unit.gate.ready is not none)
+    for edit unit in bank {
+      is_wanted = unit.gate.name is some(name) and wanted.has(name)
+      unit.gate.ready = if is_wanted {
+        none
+      } else {
+        unit.gate.ready else ready_after(step, sketch)
+      }
+    }
+
+    for name in wanted {
+      if bank.any(unit => unit.gate.name == name) { continue }
+      idle = List
+        .filled_by(bank.size, at => at)
+        .filter(at => was_dark[at] and bank[at].gate.ready is not none)
+      ready = idle.filter(at => bank[at].gate.ready is some(time) and time <= step.at)
+      chosen = ready.filter(at => bank[at].used < slots).min_by(at => bank[at].used) else {
+        are_all_full = not idle.is_empty() and idle.all(at => bank[at].used == slots)
+        return (index, not ready.is_empty() or are_all_full)
+      }
+
+      bank[chosen] = Loaded { gate: Gate { name, ready: none }, used: bank[chosen].used + 1 }
+    }
+  }
+
+  none
+}
+
+test "full trays are reported just when and where the emptiest-first loading runs out" (
+  drawn: Sketch,
+  slots: Slots,
+) {
   var sketch = Sketch { ..drawn, lines: copy drawn.lines.first_items(12) }
   while not sketch.lines.is_empty() {
-    (index, problem) = report_on(sketch, slots) else return
-    if problem is not :trays_full(_) { expect index == most_steps_that_fit(sketch) }
+    report = report_on(sketch, slots)
+    expect report.map(((index, problem)) => (index, problem is :trays_full(_)))
+      == first_left_out(sketch, slots)
+
+    (index, problem) = report else return
+    if problem is :trays_full(_) {
+      expect index <= most_steps_that_fit(sketch)
+    } else {
+      // Small trays are never mistaken for too few projectors.
+      expect index == most_steps_that_fit(sketch)
+    }
+
     _ = sketch.lines.remove(sketch.steps()[index].line)
   }
+}
+
+// This is rule 4's exception. The planner doesn't see that `a` comes back, and loads it twice.
+test "full trays may be reported where a loading that looks ahead would play the show" {
+  text = "tray 2\nstack s 3\n0 s animate 5 x1 a b c d a e f"
+  expect trouble_in(text)
+    == "line 3: the cue at 0:30.00 doesn't fit on s: the projectors that are free for f have full trays"
+
+  // The projector for each step, with the trays a f, b d and c e.
+  turns = [0, 1, 2, 1, 0, 2, 0]
+  var orders = List<Order>()
+  for step, projector in turns {
+    at = 500 * step
+    if step is 3 | 5 | 6 {
+      orders.push(Order { at: at - 150, projector, command: :advance })
+    }
+
+    orders.push(Order { at: at - 30, projector, command: :warm })
+    if step > 0 {
+      orders.push(Order { at, projector: turns[step - 1], command: :fade(0, 1) })
+    }
+
+    orders.push(Order { at, projector, command: :fade(1000, 1) })
+  }
+
+  bytes = track.encode(Track { lead_in: 30, orders, end: 3500 })
+  expect rehearsal.rehearse(storyboard.parse(text), [[0, 5], [1, 3], [2, 4]], bytes) succeeds
 }
