@@ -2,8 +2,12 @@
 import server/scenarios {
   CommandResult, check_concurrent, read_file, read_file_bytes, run_command, write_file,
 }
+import ./booth { Unit }
+import ./light { Beam }
 import ./picture { Color }
 import ./png_write
+import ./projector { Timing }
+import ./sketches { Name, Sketch, level_wanted }
 
 const show_text = """
   slide 2x2
@@ -178,5 +182,80 @@ test "whatever fails, a track is only found beside its own loading lists" with s
     _ = simulate(() => run_command("show.txt art out --every 4"))
     found = written_show()
     expect found.0 is none or found == first or found == second
+  })
+}
+
+fn dot_of(name: Name) -> Picture {
+  Picture { width: 1, height: 1, rgb: [u8(40 + 25 * Int(name)), u8(140 - 20 * Int(name)), 90] }
+}
+
+// The light of all the lamps, on one spot.
+fn spot_lit_by(units: [Unit]) -> Color {
+  beams = units.filter_map(unit => {
+    name = try Name.from_name(try unit.picture())
+    Beam { slide: Int(name), x: 0, y: 0, glow: unit.projector.glow() }
+  })
+
+  var screen = Picture.black(1, 1)
+  light.project(beams, Name.all.map(dot_of), edit screen)
+  screen.get(0, 0)
+}
+
+type Slots = Int where 1 <= it <= 6
+
+const frame_step = 13
+
+// Runs the tool on a sketch, and takes out each line that it reports. Returns whether any are left.
+fn write_show(edit sketch: Sketch, slots: Slots) -> Bool {
+  for name in Name.all {
+    write_file("art/{name.name}", png_write.encode(dot_of(name)))
+  }
+
+  while not sketch.lines.is_empty() {
+    write_file("show.txt", "slide 1x1\ntray {slots}\n{sketch.storyboard_text()}")
+    run = run_command("show.txt art out --every {clock.format(frame_step)}")
+    if run.exit_code == 0 { return true }
+
+    expect run.exit_code == 1 and read_file("out/loading.txt") is none
+    line = run.stderr.trim_prefix("slideshow: line ").cut(':').0.to_int() else panic("no line")
+    _ = sketch.lines.remove(line - 2 - sketch.first_cue_line())
+  }
+
+  false
+}
+
+test "trays filled from loading.txt play cues.bin as the storyboard and the frames say" (
+  drawn: Sketch,
+  slots: Slots,
+) with scenarios {
+  with_tool(() => {
+    var sketch = Sketch { ..drawn, lines: copy drawn.lines.first_items(12) }
+    if not write_show(edit sketch, slots) { return }
+
+    (some(bytes), some(lists)) = written_show() else panic("a file is missing")
+    timing = Timing { travel: sketch.travel, warmup: sketch.warmup, afterglow: sketch.afterglow }
+    var units = booth.load(lists, timing)
+    expect units.size == sketch.stacks.sum() and units.all(unit => unit.slides.size <= slots)
+
+    steps = sketch.steps()
+    end = booth.play(bytes, edit units, (now, bank) => {
+      for stack in 0..sketch.stacks.size {
+        for name in Name.all {
+          holders = bank.filter(unit => unit.stack == "s{stack}" and unit.picture() == name.name)
+          expect holders.sum(unit => unit.projector.level())
+            == level_wanted(steps, stack, name, now)
+        }
+      }
+
+      if now >= 0 and now % frame_step == 0 {
+        frame = read_file_bytes("out/frames/{now.zero_pad(8)}.png") else panic("a frame is missing")
+        expect png_read.decode(frame).get(0, 0) == spot_lit_by(bank)
+      }
+    })
+
+    expect end == steps.map(step => step.at + max(step.length, sketch.afterglow)).max()
+
+    // No slide is loaded for nothing.
+    expect units.all(unit => unit.projector.slot == max(unit.slides.size - 1, 0))
   })
 }

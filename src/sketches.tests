@@ -50,6 +50,18 @@ pub fn Sketch.steps(self) -> List<Step> {
   steps.sorted_by(step => (step.at, step.line))
 }
 
+// The level at which a stack should show a picture once the tick `now` is over.
+pub fn level_wanted(steps: [Step], stack: Size, name: Name, now: Int) -> Int {
+  var level = 0
+  for step in steps {
+    if step.stack != stack or step.at > now { continue }
+    target = 10 * step.scene.percent_of(name)
+    level = target + (level - target) * max(step.at + step.fade - 1 - now, 0) / step.fade
+  }
+
+  level
+}
+
 pub fn Scene.percent_of(self, name: Name) -> Int {
   match self {
     :one(first) | :pair(first, _, _) if first == name => 100

@@ -1,0 +1,88 @@
+// A projection booth for tests, which has nothing to go on but loading.txt and cues.bin. It reads
+// them with code of its own, so a slip that's in both `track.encode` and `track.decode` shows here.
+import ./clock { Span }
+import ./projector { Command, Level, Projector, Timing }
+
+// A projector, with the name of its stack and of the picture in each slot.
+pub data Unit { stack: Text, slides: List<Text>, projector: Projector }
+
+pub fn Unit.picture(self) -> Text? { @slides.get(@projector.slot) }
+
+// Fills the trays as the lists say.
+pub fn load(lists: Str, timing: Timing) -> List<Unit> {
+  paragraphs = lists.split_text("\n\n").list()
+  expect paragraphs[0] == "Set every tray to slot 1 before the track starts."
+
+  var units = List<Unit>()
+  for paragraph in paragraphs[1..] {
+    lines = paragraph.lines()
+    ["Projector", number, place, _, "of", _, count, _] =
+      lines[0].words().list() else panic("that isn't a projector's heading")
+
+    expect number.to_int() == units.size + 1 and count.to_int() == lines.size - 1
+
+    var slides = List<Text>()
+    for line in lines[1..] {
+      [slot, picture] = line.words().list() else panic("that isn't a slot")
+      expect slot.to_int() == slides.size + 1
+      slides.push(picture)
+    }
+
+    projector = Projector(timing, slides.size)
+    units.push(Unit { stack: place.trim_prefix("("), slides, projector })
+  }
+
+  units
+}
+
+// Returns the track's lead-in and then its words, with their repeats written out.
+fn numbers_in(track: [u8]) -> List<Int> {
+  expect track.starts_with("CUE1")
+
+  var numbers = List<Int>(), number = 0, shift = 0
+  for byte in track[4..] {
+    number += Int(byte % 128) << shift
+    shift += 7
+    if byte >= 128 { continue }
+    if numbers.is_empty() or number % 8 != 7 {
+      numbers.push(number)
+    } else {
+      for _ in 0..number / 8 / 256 { numbers.push(numbers[numbers.size - 1 - number / 8 % 256]) }
+    }
+
+    (number, shift) = (0, 0)
+  }
+
+  expect shift == 0
+  numbers
+}
+
+// Plays a track to its end, and calls `watch` after each tick. Returns the last tick.
+pub fn play(track: [u8], edit units: [Unit], watch: fn(Int, [Unit])) -> Int {
+  numbers = numbers_in(track)
+  var now = -numbers[0], level: Level = 1000, length: Span = 1
+  for word in numbers[1..] {
+    operand = word / 8
+    var command: Command? = none
+    match word % 8 {
+      0 => for _ in 0..operand { pass_tick(edit now, edit units, watch) }
+      1 => command = :advance
+      2 => command = :warm
+      3 => command = :fade(level, length)
+      4 => command = :fade(0, length)
+      5 => length = operand
+      else => level = operand
+    }
+
+    if command is some(given) { expect units[operand].projector.obey(given) succeeds }
+  }
+
+  pass_tick(edit now, edit units, watch)
+  now - 1
+}
+
+fn pass_tick(edit now: Int, edit units: [Unit], watch: fn(Int, [Unit])) {
+  for edit unit in units { unit.projector.tick() }
+  watch(now, units)
+  now += 1
+}
