@@ -7,7 +7,7 @@ import ./light { Beam }
 import ./picture { Color }
 import ./png_write
 import ./projector { Timing }
-import ./sketches { Name, Sketch, level_wanted }
+import ./sketches { Drawn, Name, Sketch, level_wanted }
 
 const show_text = """
   slide 2x2
@@ -225,11 +225,11 @@ fn write_show(edit sketch: Sketch, slots: Slots) -> Bool {
 }
 
 test "trays filled from loading.txt play cues.bin as the storyboard and the frames say" (
-  drawn: Sketch,
+  drawn: Drawn,
   slots: Slots,
 ) with scenarios {
   with_tool(() => {
-    var sketch = Sketch { ..drawn, lines: copy drawn.lines.first_items(12) }
+    var sketch = drawn.sketch()
     if not write_show(edit sketch, slots) { return }
 
     (some(bytes), some(lists)) = written_show() else panic("a file is missing")

@@ -1,5 +1,5 @@
 import ./rehearsal
-import ./sketches { Name, Sketch, Step }
+import ./sketches { Drawn, Name, Sketch, Step }
 import ./storyboard { TraySize }
 
 // A change of slide takes 0.4 + 1.2 + 0.3 seconds with the usual timing.
@@ -159,8 +159,8 @@ fn report_on(sketch: Sketch, slots: TraySize) -> (Size, Problem)? {
 }
 
 // Each line that's in trouble is taken out in turn, so that one show tries many reports.
-test "the cue that's reported is the first that no loading could fit" (drawn: Sketch) {
-  var sketch = Sketch { ..drawn, lines: copy drawn.lines.first_items(12) }
+test "the cue that's reported is the first that no loading could fit" (drawn: Drawn) {
+  var sketch = drawn.sketch()
   while not sketch.lines.is_empty() {
     steps = sketch.steps()
     (index, problem) = report_on(sketch, 999) else {
@@ -220,10 +220,10 @@ fn first_left_out(sketch: Sketch, slots: Slots) -> (Size, Bool)? {
 }
 
 test "full trays are reported just when and where the emptiest-first loading runs out" (
-  drawn: Sketch,
+  drawn: Drawn,
   slots: Slots,
 ) {
-  var sketch = Sketch { ..drawn, lines: copy drawn.lines.first_items(12) }
+  var sketch = drawn.sketch()
   while not sketch.lines.is_empty() {
     report = report_on(sketch, slots)
     expect report.map(((index, problem)) => (index, problem is :trays_full(_)))

@@ -1,5 +1,5 @@
 import ./planner { Plan, Trouble }
-import ./sketches { Name, Sketch }
+import ./sketches { Drawn, Name, Sketch }
 import ./storyboard
 
 // Its orders are those in the planner's first test. The sixth moves the first tray at 0:03.
@@ -68,8 +68,8 @@ fn show_of(edit sketch: Sketch) -> Show? {
 }
 
 // This watches from the audience, and shares none of the rehearsal's checks.
-test "whatever is planned lands on cue, and no tray moves in the light" (drawn: Sketch) {
-  var sketch = drawn
+test "whatever is planned lands on cue, and no tray moves in the light" (drawn: Drawn) {
+  var sketch = drawn.sketch()
   show = show_of(edit sketch) else return
   steps = sketch.steps()
   var bank = show.bank()

@@ -1,5 +1,6 @@
 // Small generated shows for tests. They have few pictures and tight times, so that pictures come
 // back and projectors are often only just in time.
+import random
 import ./clock
 
 pub type Ticks = Int where 1 <= it <= 6
@@ -23,6 +24,50 @@ pub data Sketch {
   afterglow: Ticks,
   stacks: Stacks,
   lines: List<Line>,
+}
+
+// Generated sketches have the odd cases, but few of them are long enough to load a picture twice or
+// to fill a tray. So there are busy ones too, which are made from a seed.
+pub type Drawn = odd(Sketch) | busy(seed: u32)
+
+pub fn Drawn.sketch(self) -> Sketch {
+  match self {
+    :odd(sketch) => Sketch { ..sketch, lines: copy sketch.lines.first_items(12) }
+    :busy(seed) => busy_sketch(seed)
+  }
+}
+
+fn busy_sketch(seed: u32) -> Sketch {
+  var rng = random.new(seed)
+  Sketch {
+    travel: 1 + rng.below(4),
+    warmup: 1 + rng.below(4),
+    afterglow: 1 + rng.below(6),
+    stacks: List.filled_by(1 + rng.below(3), _ => Projectors(2 + rng.below(3))),
+    lines: List.filled_by(20, _ => any_line(edit rng)),
+  }
+}
+
+fn any_line(edit rng: random.Rng) -> Line {
+  action: Action = match rng.below(5) {
+    0 | 1 => :cut(any_scene(edit rng))
+    2 | 3 => :dissolve(1 + rng.below(6), any_scene(edit rng))
+    else => {
+      scenes = List.filled_by(1 + rng.below(3), _ => any_scene(edit rng))
+      :animate(1 + rng.below(6), 1 + rng.below(2), scenes)
+    }
+  }
+
+  Line { stack: u8(rng.below(6)), gap: rng.below(14) - 1, action }
+}
+
+fn any_scene(edit rng: random.Rng) -> Scene {
+  (first, second) = (Name.all[rng.below(5)], Name.all[rng.below(5)])
+  match rng.below(6) {
+    0 => :black
+    1 => :pair(first, second, 1 + rng.below(100))
+    else => :one(first)
+  }
 }
 
 // A cut, a dissolve or one step of an animation. `line` is its position in Sketch.lines.
