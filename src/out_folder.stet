@@ -55,8 +55,12 @@ fn write_frames(folder: Path, show: Show, slides: [Picture], frames: Frames) fai
   batch_size = 256
   var bank = show.bank()
   for start in 0..frames.count by batch_size {
+    invariant bank.is_on_track()
+
     var snapshots = List<Snapshot>()
     for index in start..min(start + batch_size, frames.count) {
+      invariant bank.is_on_track()
+
       at = frames.first + index * frames.step
       bank.run_through(at) catch refusal { panic("a rehearsed track was refused: {refusal}") }
       snapshots.push(Snapshot { at, stations: bank.stations })

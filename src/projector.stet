@@ -115,3 +115,16 @@ pub fn Projector.tick(edit self) {
   if @dimmer.left > 0 { @dimmer.left -= 1 }
   @heat = max(@heat - full, @dimmer.level() * @timing.afterglow)
 }
+
+// These two are for claims, which can't call a method that edits.
+pub fn Projector.after_command(self, command: Command) -> Projector? {
+  var next = self
+  next.obey(command) catch _ { return none }
+  next
+}
+
+pub fn Projector.after_tick(self) -> Projector {
+  var next = self
+  next.tick()
+  next
+}

@@ -13,9 +13,14 @@ pub type Show {
   pub readonly track_bytes: List<u8>,
   track: Track,
 }
+  claim @track.is_in_order()
 
 // Returns the bank as it stands before the track starts.
-pub fn Show.bank(self) -> Bank { Bank(@board, @loading, @track) }
+pub fn Show.bank(self) -> Bank {
+  claim result.is_on_track()
+
+  Bank(@board, @loading, @track)
+}
 
 pub type Flaw = unreadable_track | refused(Refusal) | wrong_light(at: Int, stack: Size)
 
@@ -28,6 +33,8 @@ pub fn rehearse(
   var bank = Bank(board, loading, decoded)
   var intents = List.filled(board.stacks.size, Intent {}), next_cue = 0
   for now in -decoded.lead_in..=max(board.end, decoded.end) {
+    invariant bank.is_on_track()
+
     while board.cues.get(next_cue) is some(cue) and cue.at == now {
       intents[cue.stack].start(cue)
       next_cue += 1

@@ -36,6 +36,11 @@ pub data Storyboard {
   end: Size = 0,              // the last tick of the show
 }
 
+// The bank's projectors are numbered stack by stack from 0.
+pub spec fn Storyboard.first_projector(self, stack: Int) -> Int {
+  @stacks[..stack.clamp(0, @stacks.size)].sum(each => each.size)
+}
+
 // What the planner and the rehearsal rely on.
 pub spec fn Storyboard.is_well_formed(self) -> Bool {
   @has_sound_cues() and every later in 0..@cues.size {

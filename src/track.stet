@@ -17,6 +17,18 @@ pub data Track {
   end: Int,             // its last tick
 }
 
+pub spec fn Track.is_in_order(self) -> Bool {
+  every later in 0..@orders.size {
+    -@lead_in <= @orders[later].at
+      and every earlier in 0..later { @orders[earlier].at <= @orders[later].at }
+  }
+}
+
+// One projector's orders.
+pub spec fn orders_for(orders: [Order], projector: Int) -> [Order] {
+  orders.filter(order => order.projector == projector)
+}
+
 // The opcodes count from 0, in this order.
 type Opcode =
   | wait        // for this many ticks
@@ -48,6 +60,8 @@ pub fn encode(track: Track) -> List<u8> {
 
 // Returns none if the bytes aren't a cue track.
 pub fn decode(bytes: [u8]) -> Track? {
+  claim if result is some(track) { track.is_in_order() }
+
   body = try bytes.strip_prefix(signature)
   var at = 0, words = List<Size>()
   lead_in = try Span.of(try leb128.read(body, edit at))
@@ -80,9 +94,16 @@ fn to_words(track: Track) -> List<Size> {
 }
 
 fn from_words(lead_in: Span, words: [Size]) -> Track? {
+  claim if result is some(track) { track.is_in_order() }
+
   var orders = List<Order>(), now = -lead_in
   var level: Level = full, length: Span = 1
   for word in words {
+    invariant -lead_in <= now and every order in orders { -lead_in <= order.at <= now }
+    invariant every later in 0..orders.size {
+      every earlier in 0..later { orders[earlier].at <= orders[later].at }
+    }
+
     (opcode, operand) = split_word(word)
     order = Order { at: now, projector: operand, command: :advance }
     match opcode {

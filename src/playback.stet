@@ -1,0 +1,42 @@
+// What a cue track makes one projector do, defined tick by tick for claims to use.
+import ./projector { Projector, Timing }
+import ./track { Order, Track, orders_for }
+
+// Returns one of the bank's projectors as the tick `now` begins, or none if it has refused an
+// order.
+pub spec fn projector_at(
+  track: Track,
+  timing: Timing,
+  number: Int,
+  slide_count: Size,
+  now: Int,
+) -> Projector? {
+  played(Projector(timing, slide_count), orders_for(track.orders, number), -track.lead_in, now)
+}
+
+// The same, for a projector that was `unit` at `start`, and is given each of the orders at its
+// time.
+pub spec fn played(unit: Projector, orders: [Order], start: Int, now: Int) -> Projector? {
+  decreases max(now - start, 0)
+
+  if now <= start { return unit }
+  before = try played(unit, orders, start, now - 1)
+  (try obeying(before, orders, now - 1)).after_tick()
+}
+
+// Gives a projector those of the orders that are for the tick `now`.
+pub spec fn obeying(unit: Projector, orders: [Order], now: Int) -> Projector? {
+  order = orders.last() else return unit
+  before = try obeying(unit, orders[..orders.size - 1], now)
+  if order.at == now { before.after_command(order.command) } else { before }
+}
+
+pub proof fn other_ticks_are_ignored(unit: Projector, orders: [Order], others: [Order], now: Int) {
+  require every order in others { order.at != now }
+
+  claim obeying(unit, orders + others, now) == obeying(unit, orders, now)
+
+  if not others.is_empty() {
+    other_ticks_are_ignored(unit, orders, others[..others.size - 1], now)
+  }
+}
