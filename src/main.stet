@@ -61,6 +61,8 @@ fn read_input(path: Path, out: Path) -> List<u8> fails Stop {
 }
 
 fn read_storyboard(path: Path, out: Path) -> Storyboard fails Stop {
+  claim if succeeds { result.is_well_formed() }
+
   text = read_input(path, out).into_text() else fail :bad_input("the storyboard isn't UTF-8 text")
   storyboard.parse(text) catch mistake { fail :bad_input("{mistake}") }
 }
@@ -78,6 +80,8 @@ fn read_slides(board: Storyboard, folder: Path, out: Path) -> List<Picture> fail
 }
 
 fn schedule(take board: Storyboard) -> Show fails Stop {
+  proved require board.is_well_formed()
+
   plan = planner.plan(board) catch trouble { fail :does_not_fit(trouble.describe(board)) }
   rehearsal.rehearse(board, plan.loading(), track.encode(plan.track)) catch flaw {
     panic("the planner's own track failed its rehearsal: {flaw}")

@@ -1,6 +1,34 @@
-// What a cue track makes one projector do, defined tick by tick for claims to use.
+// What a cue track makes the projectors do, defined tick by tick for claims to use.
 import ./projector { Projector, Timing }
+import ./storyboard { PictureId, Storyboard }
 import ./track { Order, Track, orders_for }
+
+// The level at which the track has a stack show a picture, once the tick `now` is over.
+pub spec fn level_played(
+  board: Storyboard,
+  loading: [List<PictureId>],
+  track: Track,
+  stack: Int,
+  picture: PictureId,
+  now: Int,
+) -> Int {
+  range_list(board.first_projector(stack), board.first_projector(stack + 1))
+    .sum(number => level_from(board.timing, loading, track, number, picture, now))
+}
+
+// The same, of one projector.
+pub spec fn level_from(
+  timing: Timing,
+  loading: [List<PictureId>],
+  track: Track,
+  number: Int,
+  picture: PictureId,
+  now: Int,
+) -> Int {
+  slides = loading.get(number) else return 0
+  unit = projector_at(track, timing, number, slides.size, now + 1) else return 0
+  if slides.get(unit.slot) == picture { unit.level() } else { 0 }
+}
 
 // Returns one of the bank's projectors as the tick `now` begins, or none if it has refused an
 // order.

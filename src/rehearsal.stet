@@ -1,9 +1,12 @@
 // Plays the bytes of a cue track on the loaded projectors, and compares every tick with the
 // storyboard. Nothing here trusts the planner.
-import ./bank { Bank, Refusal, Station }
+part coverage
+
+import ./bank { Bank, Refusal, Station, are_in_place }
 import ./clock { Span }
+import ./playback { level_played, projector_at }
 import ./projector { Level, fade_level }
-import ./storyboard { Cue, PictureId, Slide, Storyboard, level_in }
+import ./storyboard { Cue, PictureId, Slide, Storyboard, cues_on, level_in }
 import ./track { Track }
 
 // A show that has been through its rehearsal, which is the only way to get one.
@@ -11,9 +14,40 @@ pub type Show {
   pub readonly board: Storyboard,
   pub readonly loading: List<List<PictureId>>,
   pub readonly track_bytes: List<u8>,
-  track: Track,
+  pub readonly track: Track,
 }
   claim @track.is_in_order()
+
+  // Every tick is right, from the track's first to the last of the show or the track.
+  claim every now in -@track.lead_in..=max(@board.end, @track.end) {
+    is_right_at(@board, @loading, @track, now)
+  }
+
+// Whether, once the tick `now` is over, no order has been refused, and each stack shows every
+// picture at the level that the storyboard asks for.
+pub spec fn is_right_at(
+  board: Storyboard,
+  loading: [List<PictureId>],
+  track: Track,
+  now: Int,
+) -> Bool {
+  (every number, slides in loading {
+    projector_at(track, board.timing, number, slides.size, now + 1) is not none
+  }) and every stack in 0..board.stacks.size { is_stack_right(board, loading, track, stack, now) }
+}
+
+pub spec fn is_stack_right(
+  board: Storyboard,
+  loading: [List<PictureId>],
+  track: Track,
+  stack: Int,
+  now: Int,
+) -> Bool {
+  every picture: PictureId {
+    level_played(board, loading, track, stack, picture, now)
+      == board.level_asked(stack, picture, now)
+  }
+}
 
 // Returns the bank as it stands before the track starts.
 pub fn Show.bank(self) -> Bank {
@@ -29,24 +63,63 @@ pub fn rehearse(
   take loading: List<List<PictureId>>,
   take track_bytes: List<u8>,
 ) -> Show fails Flaw {
+  proved require board.is_well_formed()
+
+  // The show is of just these bytes and trays.
+  claim if succeeds {
+    result.board == board
+      and result.loading == loading
+      and result.track_bytes == track_bytes
+      and track.decode(track_bytes) == result.track
+  }
+
   decoded = track.decode(track_bytes) else fail :unreadable_track
   var bank = Bank(board, loading, decoded)
   var intents = List.filled(board.stacks.size, Intent {}), next_cue = 0
   for now in -decoded.lead_in..=max(board.end, decoded.end) {
     invariant bank.is_on_track()
+      and bank.next_tick == now
+      and is_bank_of(bank, board, loading, decoded)
+    invariant have_begun(board.cues, next_cue, now - 1)
+      and are_following(intents, board, next_cue, now)
+    invariant every earlier in -decoded.lead_in..now {
+      is_right_at(board, loading, decoded, earlier)
+    }
 
     while board.cues.get(next_cue) is some(cue) and cue.at == now {
+      invariant are_following(intents, board, next_cue, now)
+      invariant every index, other in board.cues {
+        if index < next_cue { other.at <= now } else { other.at >= now }
+      }
+
       intents[cue.stack].start(cue)
       next_cue += 1
     }
 
     bank.run_through(now) catch refusal { fail :refused(refusal) }
+    spec started = intents
 
     var first = 0
     for index, edit intent in intents {
+      invariant first == board.first_projector(index) and intents.size == started.size
+      invariant every stack in 0..index {
+        is_following(intents[stack], cues_on(board.cues[..next_cue], stack), now + 1)
+      }
+
+      invariant every stack in index..intents.size { intents[stack] == started[stack] }
+      invariant every stack in 0..index { is_stack_right(board, loading, decoded, stack, now) }
+
       intent.tick()
       stations = bank.stations[first..first + board.stacks[index].size]
       if not shows_just(stations, intent) { fail :wrong_light(now, index) }
+      prove every picture: PictureId {
+        level_played(board, loading, decoded, index, picture, now)
+          == board.level_asked(index, picture, now)
+      } by {
+        bank_is_played(bank, board, loading, index, picture)
+        intent_is_asked(intent, board, next_cue, index, picture, now)
+      }
+
       first += stations.size
     }
   }
@@ -73,6 +146,8 @@ fn Intent.level_of(self, picture: PictureId) -> Level {
 // The level at which the dimmers are showing a picture. This leaves out the afterglow, which can
 // only be of a slide that was just shown, since its tray can't have moved.
 fn level_shown(stations: [Station], picture: PictureId) -> Int {
+  claim never panics
+
   stations.sum(station => if station.picture() == picture { station.projector.level() } else { 0 })
 }
 

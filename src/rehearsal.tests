@@ -48,6 +48,36 @@ test "a slide that nobody asked for is caught" {
   expect try_out(cues) fails :wrong_light(620, 0)
 }
 
+// The show's last tick is 640.
+test "the last tick of the show is watched, and so is the last of a longer track" {
+  var cues = good_track()
+  cues.end = each(640, 700)
+  cues.orders.push(track.Order { at: cues.end, projector: 1, command: :fade(1, 1) })
+  expect try_out(cues) fails :wrong_light(at, 0) and at == cues.end
+}
+
+test "a track that ends before the last cue is caught" {
+  var cues = good_track()
+  cues.orders.truncate(7)
+  cues.end = 599
+  expect try_out(cues) fails :wrong_light(600, 0)
+}
+
+test "light before 0:00 is caught" {
+  var cues = good_track()
+  cues.lead_in = 31
+  cues.orders[0].at = -31
+  cues.orders[1].at = -1
+  expect try_out(cues) fails :wrong_light(-1, 0)
+}
+
+test "the right slide on the wrong stack is caught" {
+  board = storyboard.parse("stack s 1\nstack t 1\n0 s cut a\n0 t cut b")
+  bytes = track.encode(planner.plan(board).track)
+  expect rehearse(board, [[0], [1]], bytes) succeeds
+  expect rehearse(board, [[0], [0]], bytes) fails :wrong_light(0, 1)
+}
+
 test "bytes that aren't a track are caught" {
   expect rehearse(storyboard.parse(text), [[0, 2], [1]], []) fails :unreadable_track
 }

@@ -68,6 +68,18 @@ pub fn level_in(scene: [Slide], picture: PictureId) -> Level {
   scene.first_where(slide => slide.picture == picture)?.level else 0
 }
 
+// The level at which the storyboard wants a stack to show a picture, once the tick `now` is over.
+// The last cue that has begun fades evenly from the scene before it, starting in its own tick.
+pub spec fn Storyboard.level_asked(self, stack: Int, picture: PictureId, now: Int) -> Int {
+  begun = cues_on(@cues.filter(cue => cue.at <= now), stack)
+  cue = begun.last() else return 0
+  from = if begun.size > 1 { level_in(begun[begun.size - 2].scene, picture) } else { 0 }
+  to = level_in(cue.scene, picture)
+  to + (from - to) * max(cue.at + cue.fade - 1 - now, 0) / cue.fade
+}
+
+pub spec fn cues_on(cues: [Cue], stack: Int) -> [Cue] { cues.filter(cue => cue.stack == stack) }
+
 pub data Mistake { line: Size, message: Text }
 
 Mistake is Shown {

@@ -1,0 +1,70 @@
+// The steps of the proof that a rehearsal covers every tick and every cue.
+part of rehearsal
+
+spec fn is_bank_of(bank: Bank, board: Storyboard, loading: [List<PictureId>], cues: Track) -> Bool {
+  bank.track == cues
+    and bank.timing == board.timing
+    and bank.stations.size == loading.size
+    and are_in_place(bank.stations, board, loading)
+}
+
+// Whether the first `count` cues, and no others, have begun by the tick `now`.
+spec fn have_begun(cues: [Cue], count: Int, now: Int) -> Bool {
+  0 <= count <= cues.size and every index, cue in cues { (index < count) == (cue.at <= now) }
+}
+
+spec fn are_following(intents: [Intent], board: Storyboard, count: Int, now: Int) -> Bool {
+  0 <= count <= board.cues.size
+    and intents.size == board.stacks.size
+    and every stack, intent in intents {
+      is_following(intent, cues_on(board.cues[..count], stack), now)
+    }
+}
+
+// Whether the intent is that of the last of a stack's cues, as the tick `now` begins.
+spec fn is_following(intent: Intent, begun: [Cue], now: Int) -> Bool {
+  cue = begun.last() else return intent.before.is_empty() and intent.after.is_empty()
+  intent.after == cue.scene
+    and intent.fade == cue.fade
+    and intent.left == max(cue.at + cue.fade - now, 0)
+    and if begun.size > 1 {
+      intent.before == begun[begun.size - 2].scene
+    } else {
+      intent.before.is_empty()
+    }
+}
+
+proof fn intent_is_asked(
+  intent: Intent,
+  board: Storyboard,
+  count: Int,
+  stack: Int,
+  picture: PictureId,
+  now: Int,
+) {
+  require have_begun(board.cues, count, now)
+  require is_following(intent, cues_on(board.cues[..count], stack), now + 1)
+
+  claim intent.level_of(picture) == board.level_asked(stack, picture, now)
+
+  filter_join(board.cues[..count], board.cues[count..], cue => cue.at <= now)
+  filter_all(board.cues[..count], cue => cue.at <= now)
+  filter_none(board.cues[count..], cue => cue.at <= now)
+  prove board.cues.filter(cue => cue.at <= now) == board.cues[..count]
+}
+
+proof fn bank_is_played(
+  bank: Bank,
+  board: Storyboard,
+  loading: [List<PictureId>],
+  stack: Int,
+  picture: PictureId,
+) {
+  require bank.is_on_track(), is_bank_of(bank, board, loading, bank.track)
+  require 0 <= board.first_projector(stack) <= board.first_projector(stack + 1) <= loading.size
+
+  claim level_shown(
+    bank.stations[board.first_projector(stack)..board.first_projector(stack + 1)],
+    picture,
+  ) == level_played(board, loading, bank.track, stack, picture, bank.next_tick - 1)
+}
