@@ -1,53 +1,58 @@
-// Proves that the waits which the planner allows for a change of slide are always long enough. The
-// program never calls these functions: they spell out the steps, so that a claim can be about them.
+// The waits that a projector needs between its commands, and the proof that they're long enough.
 part of projector
 
-// Fades one slide out, and the next one in. Whatever the lamp was doing, no command is refused.
-pub fn change_slide(edit unit: Projector, fade_out: Span, level: Level, fade_in: Span) {
-  require unit.is_warm(), unit.slot + 1 < unit.slide_count
-
-  claim succeeds
-  claim unit.slot == old unit.slot + 1 and not unit.is_moving() and unit.level() == level
-
-  go_dark(edit unit, fade_out)
-  unit.obey(:advance)
-  for waited in 0..unit.timing.travel {
-    invariant unit.travel_left == unit.timing.travel - waited and unit.warmup_left is none
-
-    unit.tick()
-  }
-
-  unit.obey(:warm)
-  for waited in 0..unit.timing.warmup {
-    invariant unit.warmup_left == unit.timing.warmup - waited and not unit.is_moving()
-
-    unit.tick()
-  }
-
-  unit.obey(:fade(level, fade_in))
-  for waited in 0..fade_in {
-    invariant unit.dimmer.left == fade_in - waited and unit.dimmer.to == level
-
-    unit.tick()
+// Whether `second` may be given this many ticks after `first`. A change of slide is a fade out, an
+// advance, a warmup and a fade up.
+pub spec fn Timing.may_follow(self, first: Command, second: Command, elapsed: Int) -> Bool {
+  match (first, second) {
+    (:fade(0, length), :advance) => elapsed >= max(length, @afterglow)
+    (:advance, :warm) => elapsed >= @travel
+    (:warm, :fade(_, _)) => elapsed >= @warmup
+    (:fade(_, _), :fade(_, _)) => elapsed >= 1
+    else => false
   }
 }
 
-fn go_dark(edit unit: Projector, fade: Span) {
-  require unit.is_warm()
-
-  claim succeeds
-  claim unit.glow() == 0 and unit.dimmer.to == 0 and not unit.is_moving()
-  claim unit.slot == old unit.slot and unit.slide_count == old unit.slide_count
-
-  unit.obey(:fade(0, fade))
-  total = unit.timing.time_to_dark(fade)
-  for waited in 0..total {
-    invariant unit.dimmer.to == 0 and unit.dimmer.length == fade and not unit.is_moving()
-    invariant unit.dimmer.left == max(fade - waited, 0)
-
-    // The heat stays under a straight line from its highest to 0.
-    invariant unit.heat * total <= full * unit.timing.afterglow * (total - waited)
-
-    unit.tick()
+// Whether the projector is as it would be this many ticks after that command.
+pub spec fn Projector.is_doing(self, command: Command, elapsed: Int) -> Bool {
+  match command {
+    :advance => @travel_left == max(@timing.travel - elapsed, 0) and @warmup_left is none
+    :warm => @warmup_left == max(@timing.warmup - elapsed, 0)
+    :fade(to, length) => @is_warm()
+      and @dimmer.to == to
+      and @dimmer.length == length
+      and @dimmer.left == max(length - elapsed, 0)
+      and (to > 0 or @is_cooling(@timing.time_to_dark(length), elapsed))
   }
+}
+
+// The heat stays under a straight line from its highest to 0.
+spec fn Projector.is_cooling(self, total: Int, elapsed: Int) -> Bool {
+  @heat * total <= full * @timing.afterglow * max(total - elapsed, 0)
+}
+
+pub proof fn carries_on(unit: Projector, command: Command, elapsed: Int) {
+  require elapsed >= 0, unit.is_doing(command, elapsed)
+
+  claim unit.after_tick().is_doing(command, elapsed + 1)
+
+  if command is :fade(0, length) {
+    total = unit.timing.time_to_dark(length)
+    remaining = max(total - elapsed - 1, 0)
+    next = unit.after_tick()
+    prove next.level() * length <= full * next.dimmer.left
+    prove next.level() * total <= full * remaining
+    prove next.level() * unit.timing.afterglow * total <= full * unit.timing.afterglow * remaining
+    prove (unit.heat - full) * total <= full * unit.timing.afterglow * remaining
+  }
+}
+
+// Whatever the lamp was doing before, a command that has waited isn't refused.
+pub proof fn is_ready(unit: Projector, first: Command, second: Command, elapsed: Int) {
+  require unit.is_doing(first, elapsed), unit.timing.may_follow(first, second, elapsed)
+  require second != :advance or unit.slot + 1 < unit.slide_count
+
+  claim unit.after_command(second) is some(next)
+    and next.is_doing(second, 0)
+    and next.slot == unit.slot + Int(second == :advance)
 }

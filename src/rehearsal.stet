@@ -1,6 +1,6 @@
 // Plays the bytes of a cue track on the loaded projectors, and compares every tick with the
 // storyboard. Nothing here trusts the planner.
-part coverage
+part proofs/rehearsal
 
 import ./bank { Bank, Refusal, Station, are_in_place }
 import ./clock { Span }

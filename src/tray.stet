@@ -50,7 +50,7 @@ pub fn Tray.load(edit self, picture: PictureId, level: Level, at: Time) {
 pub fn Tray.fade(edit self, level: Level, at: Time, fade: Span) {
   require not @slides.is_empty()
 
-  // A slide that's faded out holds its projector for as long as `change_slide` waits, and no
+  // A slide that's faded out holds its projector for as long as a change of slide takes, and no
   // longer.
   claim if level == 0 {
     @ready_at() == at + max(fade, @timing.afterglow) + @timing.travel + @timing.warmup

@@ -1,0 +1,90 @@
+// The pace that the planner keeps between a projector's orders, and the proof that a projector
+// obeys all orders that keep it.
+import ./playback { obeying, played }
+import ./projector { Projector, Timing }
+import ./track { Order }
+
+// Whether one projector's orders begin by warming its lamp, and each waits for the one before it.
+pub spec fn is_paced(orders: [Order], timing: Timing) -> Bool {
+  (orders.is_empty() or orders[0].command == :warm) and every index in 1..orders.size {
+    timing.may_follow(
+      orders[index - 1].command,
+      orders[index].command,
+      orders[index].at - orders[index - 1].at,
+    )
+  }
+}
+
+// The slot that the orders leave in the gate.
+pub spec fn slot_after(orders: [Order]) -> Int { orders.count(order => order.command == :advance) }
+
+pub proof fn times_rise(orders: [Order], timing: Timing) {
+  require is_paced(orders, timing)
+
+  claim every later in 0..orders.size {
+    every earlier in 0..later { orders[earlier].at < orders[later].at }
+  }
+
+  if not orders.is_empty() { times_rise(orders[..orders.size - 1], timing) }
+}
+
+// Whether the projector has obeyed these orders, and the tick `now` is about to begin.
+pub spec fn has_obeyed(unit: Projector, orders: [Order], now: Int) -> Bool {
+  order = orders.last() else return unit == Projector(unit.timing, unit.slide_count)
+  unit.slot == slot_after(orders) and unit.is_doing(order.command, now - order.at)
+}
+
+// No order is refused. `count` is how many of them come before the tick `now`.
+pub proof fn all_are_obeyed(
+  orders: [Order],
+  timing: Timing,
+  slide_count: Size,
+  start: Int,
+  now: Int,
+  count: Int,
+) {
+  require is_paced(orders, timing), slot_after(orders) < max(slide_count, 1)
+  require start <= now, every order in orders { start <= order.at }
+  require 0 <= count <= orders.size,
+    every index, order in orders { (index < count) == (order.at < now) }
+  decreases now - start
+
+  claim played(Projector(timing, slide_count), orders, start, now) is some(unit)
+    and unit.timing == timing
+    and unit.slide_count == slide_count
+    and has_obeyed(unit, orders[..count], now)
+
+  if now > start {
+    times_rise(orders, timing)
+    is_due = count > 0 and orders[count - 1].at == now - 1
+    all_are_obeyed(orders, timing, slide_count, start, now - 1, count - Int(is_due))
+    if played(Projector(timing, slide_count), orders, start, now - 1) is some(before) {
+      if is_due {
+        order = orders[count - 1]
+        playback.other_ticks_are_ignored(before, [], orders[..count - 1], now - 1)
+        playback.other_ticks_are_ignored(before, orders[..count], orders[count..], now - 1)
+        prove obeying(before, orders, now - 1) == before.after_command(order.command)
+        prove slot_after(orders[..count])
+          == slot_after(orders[..count - 1]) + Int(order.command == :advance)
+        prove slot_after(orders[..count]) <= slot_after(orders)
+        if count > 1 {
+          projector.is_ready(
+            before,
+            orders[count - 2].command,
+            order.command,
+            now - 1 - orders[count - 2].at,
+          )
+        }
+
+        if before.after_command(order.command) is some(next) {
+          projector.carries_on(next, order.command, 0)
+        }
+      } else {
+        playback.other_ticks_are_ignored(before, [], orders, now - 1)
+        if count > 0 {
+          projector.carries_on(before, orders[count - 1].command, now - 1 - orders[count - 1].at)
+        }
+      }
+    }
+  }
+}
