@@ -1,8 +1,8 @@
 // The pace that the planner keeps between a projector's orders, and the proof that a projector
 // obeys all orders that keep it.
-import ./playback { obeying, played }
+import ./playback { obeying, played, projector_at }
 import ./projector { Projector, Timing }
-import ./track { Order }
+import ./track { Order, Track, orders_for }
 
 // Whether one projector's orders begin by warming its lamp, and each waits for the one before it.
 pub spec fn is_paced(orders: [Order], timing: Timing) -> Bool {
@@ -18,6 +18,34 @@ pub spec fn is_paced(orders: [Order], timing: Timing) -> Bool {
 // The slot that the orders leave in the gate.
 pub spec fn slot_after(orders: [Order]) -> Int { orders.count(order => order.command == :advance) }
 
+// A projector refuses none of a track's orders, if they keep their pace and stay inside its tray.
+pub proof fn none_is_refused(
+  track: Track,
+  timing: Timing,
+  number: Int,
+  slide_count: Size,
+  now: Int,
+) {
+  require is_paced(orders_for(track.orders, number), timing)
+  require slot_after(orders_for(track.orders, number)) < max(slide_count, 1)
+  require every order in track.orders { -track.lead_in <= order.at }
+
+  claim projector_at(track, timing, number, slide_count, now) is not none
+
+  if now > -track.lead_in {
+    orders = orders_for(track.orders, number)
+    times_rise(orders, timing)
+    all_are_obeyed(
+      orders,
+      timing,
+      slide_count,
+      -track.lead_in,
+      now,
+      orders.find_where(order => order.at >= now) else orders.size,
+    )
+  }
+}
+
 pub proof fn times_rise(orders: [Order], timing: Timing) {
   require is_paced(orders, timing)
 
@@ -29,13 +57,13 @@ pub proof fn times_rise(orders: [Order], timing: Timing) {
 }
 
 // Whether the projector has obeyed these orders, and the tick `now` is about to begin.
-pub spec fn has_obeyed(unit: Projector, orders: [Order], now: Int) -> Bool {
+spec fn has_obeyed(unit: Projector, orders: [Order], now: Int) -> Bool {
   order = orders.last() else return unit == Projector(unit.timing, unit.slide_count)
   unit.slot == slot_after(orders) and unit.is_doing(order.command, now - order.at)
 }
 
 // No order is refused. `count` is how many of them come before the tick `now`.
-pub proof fn all_are_obeyed(
+proof fn all_are_obeyed(
   orders: [Order],
   timing: Timing,
   slide_count: Size,

@@ -5,10 +5,14 @@
 // back while it's still in a gate, that projector shows it again, which is how an animation outruns
 // the trays. So a picture never keeps two projectors busy, and when the cues are taken in order of
 // time, the stack only runs out if more pictures need one at the same moment than it has.
+part proofs/planner
+
 import ./clock { Time }
+import ./pacing { is_paced, slot_after }
+import ./playback { projector_at }
 import ./projector { Command, Timing }
 import ./storyboard { Cue, PictureId, Slide, Storyboard, level_in }
-import ./track { Order, Track }
+import ./track { Order, Track, orders_for }
 import ./tray { Tray }
 
 pub data Plan {
@@ -32,23 +36,66 @@ pub data Trouble { cue: Cue, problem: Problem }
 
 // Fits the cues at exactly their times, or fails with the first one that doesn't fit.
 pub fn plan(board: Storyboard) -> Plan fails Trouble {
+  proved require board.is_well_formed()
+
+  // Each projector has a tray that fits, and never refuses an order.
+  claim if succeeds {
+    result.trays.size == board.first_projector(board.stacks.size)
+      and every number, tray in result.trays {
+        tray.slides.size <= board.tray_size and every now: Int {
+          projector_at(result.track, board.timing, number, tray.slides.size, now) is not none
+        }
+      }
+  }
+
+  // No fade is shifted or stretched: each has just the time and length of a cue for its stack.
+  claim if succeeds {
+    every order in result.track.orders { is_on_a_cue(order, board) }
+  }
+
   var stacks = List<StackPlan>(), first_projector = 0
-  for stack in board.stacks {
+  for index, stack in board.stacks {
+    invariant stacks.size == index and first_projector == board.first_projector(index)
+    invariant first_projector == stacks.sum(each => each.trays.size)
+    invariant every number, each in stacks {
+      each.is_for(board, number) and each.orders.is_empty() and each.last_cue is none
+    }
+
     trays = List.filled(stack.size, Tray(board.timing, board.tray_size))
     stacks.push(StackPlan { timing: board.timing, first_projector, trays })
     first_projector += stack.size
   }
 
   for cue in board.cues {
+    invariant stacks.size == board.stacks.size
+      and every number, each in stacks { each.is_for(board, number) }
+    invariant every each in stacks {
+      every order in each.orders { is_on_a_cue(order, board) }
+    }
+
     stacks[cue.stack].fit(cue) catch problem { fail Trouble { cue, problem } }
   }
 
   var orders = stacks.flat_map(stack => stack.orders)
   orders.sort_by_int(order => order.at)
-  Plan {
+  planned = Plan {
     trays: stacks.flat_map(stack => stack.trays),
     track: Track { lead_in: board.timing.warmup, orders, end: board.end },
   }
+
+  proof whole_plan_plays(planned, stacks, board)
+  planned
+}
+
+spec fn is_on_a_cue(order: Order, board: Storyboard) -> Bool {
+  order.command is not :fade(_, _) or any cue in board.cues {
+    is_on_cue(order, cue)
+      and board.first_projector(cue.stack) <= order.projector < board.first_projector(cue.stack + 1)
+  }
+}
+
+spec fn is_on_cue(order: Order, cue: Cue) -> Bool {
+  if order.command is :fade(_, length) { order.at == cue.at and length == cue.fade } else { true }
 }
 
 type StackPlan {
@@ -60,6 +107,11 @@ type StackPlan {
 }
 
 fn StackPlan.fit(edit self, cue: Cue) fails Problem {
+  proved require @is_booked(), @is_between_cues(), every slide in cue.scene { slide.level > 0 }
+
+  claim if succeeds { @is_booked() and @is_between_cues() and @last_cue == cue }
+  claim if succeeds { @adds_orders_for(cue, old self) }
+
   if @last_cue is some(last) and cue.at < last.at + last.length {
     fail :overlap(last.line, last.at + last.length)
   }
@@ -67,9 +119,18 @@ fn StackPlan.fit(edit self, cue: Cue) fails Problem {
   if cue.scene.size > @trays.size { fail :too_many_slides }
 
   // This comes first, so that a new slide can't take the place of one that the scene has too.
-  for index in 0..@trays.size { @fade_gate(index, cue) }
+  for index in 0..@trays.size {
+    invariant @is_booked() and @adds_orders_for(cue, old self)
+    invariant every order in @orders {
+      order.at < cue.at or order.projector < @first_projector + index
+    }
+
+    @fade_gate(index, cue)
+  }
 
   for slide in cue.scene {
+    invariant @is_booked() and @adds_orders_for(cue, old self)
+
     if not @trays.any(tray => tray.gate()?.picture == slide.picture) { @bring_in(slide, cue) }
   }
 
@@ -78,16 +139,41 @@ fn StackPlan.fit(edit self, cue: Cue) fails Problem {
 
 // Fades the slide that's in a projector's gate to the level that the cue wants for it.
 fn StackPlan.fade_gate(edit self, index: Size, cue: Cue) {
+  proved require @is_booked(), index < @trays.size
+  proved require every order in @orders {
+    order.at < cue.at or order.projector != @first_projector + index
+  }
+
+  claim @is_booked() and @adds_orders_for(cue, old self)
+  claim every order in @orders[old @orders.size..] { order.projector == @first_projector + index }
+
   gate = @trays[index].gate() else return
   wanted = level_in(cue.scene, gate.picture)
   current = if gate.light is :lit(level) { level } else { 0 }
   if wanted != current {
     @trays[index].fade(wanted, cue.at, cue.fade)
     @order(cue.at, index, :fade(wanted, cue.fade))
+    spec added = @orders[old @orders.size..]
+    prove @orders == old @orders + added
+    proof adding_orders(
+      old @orders,
+      added,
+      @first_projector + index,
+      @first_projector + @trays.size,
+    )
+    prove is_booked(
+      @trays[index],
+      orders_for(old @orders, @first_projector + index) + added,
+      @timing,
+    )
   }
 }
 
 fn StackPlan.bring_in(edit self, slide: Slide, cue: Cue) fails Problem {
+  proved require @is_booked(), slide.level > 0
+
+  claim if succeeds { @is_booked() and @adds_orders_for(cue, old self) }
+
   index = choose_tray(@trays, cue.at) else fail @why_none_is_free(slide.picture, cue)
 
   // The tray moves as soon as it may, and the lamp warms as late as it may.
@@ -95,6 +181,10 @@ fn StackPlan.bring_in(edit self, slide: Slide, cue: Cue) fails Problem {
   @order(cue.at - @timing.warmup, index, :warm)
   @order(cue.at, index, :fade(slide.level, cue.fade))
   @trays[index].load(slide.picture, slide.level, cue.at)
+  spec added = @orders[old @orders.size..]
+  prove @orders == old @orders + added
+  proof adding_orders(old @orders, added, @first_projector + index, @first_projector + @trays.size)
+  prove is_booked(@trays[index], orders_for(old @orders, @first_projector + index) + added, @timing)
 }
 
 fn StackPlan.order(edit self, at: Int, index: Size, command: Command) {

@@ -9,7 +9,11 @@ pub type Light = lit(Level) | dark_from(Size)
 // A slide stays in the gate until the tray moves on, and may be shown many times meanwhile.
 pub data Booking { picture: PictureId, first_shown: Time, light: Light }
 
-pub type Tray { timing: Timing, capacity: TraySize, pub readonly slides: List<Booking> = [] }
+pub type Tray {
+  pub readonly timing: Timing,
+  pub readonly capacity: TraySize,
+  pub readonly slides: List<Booking> = [],
+}
   claim @slides.size <= @capacity
 
   // Between two slides there's time for the lamp to go dark, the tray to move and the lamp to warm.
