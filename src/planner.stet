@@ -5,15 +5,16 @@
 // back while it's still in a gate, that projector shows it again, which is how an animation outruns
 // the trays. So a picture never keeps two projectors busy, and when the cues are taken in order of
 // time, the stack only runs out if more pictures need one at the same moment than it has.
-part proofs/planner
+part proofs/gates, proofs/orders
 
 import ./clock { Time }
+import ./demand { cuts_in, is_impossible, needs_projector, free_from, pictures_in_need }
 import ./pacing { is_paced, slot_after }
 import ./playback { projector_at }
 import ./projector { Command, Timing }
-import ./storyboard { Cue, PictureId, Slide, Storyboard, level_in }
+import ./storyboard { Cue, PictureId, Slide, Storyboard, cues_on, is_scene, level_in }
 import ./track { Order, Track, orders_for }
-import ./tray { Tray }
+import ./tray { Booking, Tray }
 
 pub data Plan {
   trays: List<Tray>,  // by projector
@@ -38,6 +39,19 @@ pub data Trouble { cue: Cue, problem: Problem }
 pub fn plan(board: Storyboard) -> Plan fails Trouble {
   proved require board.is_well_formed()
 
+  // The cue that's reported is the first impossible one, unless trays are full before that.
+  claim if succeeds {
+    every index in 0..board.cues.size { not is_impossible(board, index) }
+  }
+
+  claim if fails Trouble(trouble) {
+    any index, cue in board.cues {
+      cue == trouble.cue
+        and (is_impossible(board, index) or trouble.problem is :trays_full(_))
+        and every earlier in 0..index { not is_impossible(board, earlier) }
+    }
+  }
+
   // Each projector has a tray that fits, and never refuses an order.
   claim if succeeds {
     result.trays.size == board.first_projector(board.stacks.size)
@@ -58,15 +72,23 @@ pub fn plan(board: Storyboard) -> Plan fails Trouble {
     invariant stacks.size == index and first_projector == board.first_projector(index)
     invariant first_projector == stacks.sum(each => each.trays.size)
     invariant every number, each in stacks {
-      each.is_for(board, number) and each.orders.is_empty() and each.last_cue is none
+      each.is_for(board, number) and each.orders.is_empty() and each.fitted.is_empty()
     }
 
     trays = List.filled(stack.size, Tray(board.timing, board.tray_size))
-    stacks.push(StackPlan { timing: board.timing, first_projector, trays })
+    stacks.push(StackPlan {
+      timing: board.timing,
+      first_projector,
+      trays,
+      picture_count: proof_only(board.pictures.size),
+    })
+
     first_projector += stack.size
   }
 
-  for cue in board.cues {
+  for index, cue in board.cues {
+    invariant every earlier in 0..index { not is_impossible(board, earlier) }
+    invariant every number, each in stacks { each.fitted == cues_on(board.cues[..index], number) }
     invariant stacks.size == board.stacks.size
       and every number, each in stacks { each.is_for(board, number) }
     invariant every each in stacks {
@@ -104,23 +126,52 @@ type StackPlan {
   trays: List<Tray>,
   orders: List<Order> = [],
   last_cue: Cue? = none,
+  fitted: ProofOnly<List<Cue>> = proof_only([]),
+  picture_count: ProofOnly<Size>,
 }
 
 fn StackPlan.fit(edit self, cue: Cue) fails Problem {
-  proved require @is_booked(), @is_between_cues(), every slide in cue.scene { slide.level > 0 }
+  proved require @is_booked(),
+    @is_between_cues(),
+    @is_up_to_date(),
+    is_scene(cue.scene, @picture_count)
 
-  claim if succeeds { @is_booked() and @is_between_cues() and @last_cue == cue }
-  claim if succeeds { @adds_orders_for(cue, old self) }
+  claim if succeeds { @is_booked() and @is_between_cues() and @is_up_to_date() }
+  claim if succeeds {
+    @fitted == old @fitted + [cue] and @picture_count == old @picture_count
+  }
+
+  // The lamps are sent to the cue's levels, by fades that start at exactly its time.
+  claim if succeeds { @adds_orders_for(cue, old self) and @is_set_to(cue.scene) }
+
+  claim if succeeds {
+    not cuts_in(cue, old @fitted) and not (old self).is_crowded_by(cue)
+  }
+
+  claim if fails Problem(problem) {
+    match problem {
+      :overlap(_, _) => cuts_in(cue, old @fitted)
+      :trays_full(_) => is_out_of_slots(@trays, cue.at)
+      else => (old self).is_crowded_by(cue)
+    }
+  }
 
   if @last_cue is some(last) and cue.at < last.at + last.length {
     fail :overlap(last.line, last.at + last.length)
   }
 
+  proof scene_is_in_need(@fitted, cue, @timing, @picture_count)
   if cue.scene.size > @trays.size { fail :too_many_slides }
 
   // This comes first, so that a new slide can't take the place of one that the scene has too.
   for index in 0..@trays.size {
     invariant @is_booked() and @adds_orders_for(cue, old self)
+    invariant @has_history_of(old self)
+    invariant every number, tray in @trays {
+      picture_in(tray) == picture_in(old @trays[number])
+        and follows(tray, if number < index { @fitted + [cue] } else { @fitted }, @timing)
+    }
+
     invariant every order in @orders {
       order.at < cue.at or order.projector < @first_projector + index
     }
@@ -128,13 +179,31 @@ fn StackPlan.fit(edit self, cue: Cue) fails Problem {
     @fade_gate(index, cue)
   }
 
-  for slide in cue.scene {
+  for index, slide in cue.scene {
+    invariant @has_history_of(old self) and @has_gates_for(@fitted + [cue], cue.scene[index..])
     invariant @is_booked() and @adds_orders_for(cue, old self)
 
     if not @trays.any(tray => tray.gate()?.picture == slide.picture) { @bring_in(slide, cue) }
   }
 
+  proof enough_gates(@trays, @fitted + [cue], @timing, @picture_count)
   @last_cue = cue
+  @fitted = proof_only(@fitted + [cue])
+}
+
+// Whether each of the scene's slides is in a gate, and each lamp was last sent to its slide's
+// level.
+spec fn StackPlan.is_set_to(self, scene: [Slide]) -> Bool {
+  (every slide in scene { is_in_a_gate(@trays, slide.picture) }) and every tray in @trays {
+    if tray.gate() is some(gate) { lamp_level(gate) == level_in(scene, gate.picture) } else { true }
+  }
+}
+
+// Whether no tray can take a slide at that time, and one whose lamp is out has no slot left.
+spec fn is_out_of_slots(trays: [Tray], at: Time) -> Bool {
+  (every tray in trays { not tray.can_load(at) }) and any tray in trays {
+    tray.slides.size == tray.capacity and tray.ready_at() is not none
+  }
 }
 
 // Fades the slide that's in a projector's gate to the level that the cue wants for it.
@@ -144,7 +213,14 @@ fn StackPlan.fade_gate(edit self, index: Size, cue: Cue) {
     order.at < cue.at or order.projector != @first_projector + index
   }
 
-  claim @is_booked() and @adds_orders_for(cue, old self)
+  proved require is_scene(cue.scene, @picture_count), follows(@trays[index], @fitted, @timing)
+  proved require @last_cue == @fitted.last()
+  proved require if @last_cue is some(last) { is_scene(last.scene, @picture_count) }
+
+  claim @is_booked() and @adds_orders_for(cue, old self) and @has_history_of(old self)
+  claim follows(@trays[index], @fitted + [cue], @timing)
+    and picture_in(@trays[index]) == picture_in(old @trays[index])
+  claim every other, tray in @trays { other == index or tray == old @trays[other] }
   claim every order in @orders[old @orders.size..] { order.projector == @first_projector + index }
 
   gate = @trays[index].gate() else return
@@ -170,9 +246,34 @@ fn StackPlan.fade_gate(edit self, index: Size, cue: Cue) {
 }
 
 fn StackPlan.bring_in(edit self, slide: Slide, cue: Cue) fails Problem {
-  proved require @is_booked(), slide.level > 0
+  proved require @is_booked(), @is_midway_through(cue)
+  proved require cue.scene.has(slide), not is_in_a_gate(@trays, slide.picture)
 
-  claim if succeeds { @is_booked() and @adds_orders_for(cue, old self) }
+  claim if succeeds {
+    @is_booked() and @adds_orders_for(cue, old self) and @has_history_of(old self)
+  }
+
+  claim if succeeds {
+    @is_midway_through(cue) and is_in_a_gate(@trays, slide.picture)
+  }
+
+  // It only pushes out a picture that no longer needs a projector.
+  claim if succeeds {
+    every index, tray in old @trays {
+      tray.slides.is_empty()
+        or picture_in(@trays[index]) == picture_in(tray)
+        or not needs_projector(@fitted + [cue], @timing, picture_in(tray))
+    }
+  }
+
+  claim if fails Problem(problem) {
+    problem is not :overlap(_, _)
+      and if problem is :trays_full(_) {
+        is_out_of_slots(@trays, cue.at)
+      } else {
+        (old self).is_crowded_by(cue)
+      }
+  }
 
   index = choose_tray(@trays, cue.at) else fail @why_none_is_free(slide.picture, cue)
 
@@ -212,9 +313,31 @@ fn choose_tray(trays: [Tray], at: Time) -> Size? {
 }
 
 fn StackPlan.why_none_is_free(self, picture: PictureId, cue: Cue) -> Problem {
+  proved require @is_booked(),
+    @is_midway_through(cue),
+    every tray in @trays { not tray.can_load(cue.at) }
+  proved require (any slide in cue.scene { slide.picture == picture }),
+    not is_in_a_gate(@trays, picture)
+
+  claim result is not :overlap(_, _)
+  claim if result is :trays_full(_) { is_out_of_slots(@trays, cue.at) } else { @is_crowded_by(cue) }
+
   // A slide that this cue fades out is no help, since it would stay longer if the cue were later.
   in_use = cue.scene + (@last_cue?.scene else [])
   idle = @trays.filter(tray => tray.gate() is some(gate) and level_in(in_use, gate.picture) == 0)
+
+  spec cues = @fitted + [cue]
+  prove every tray in @trays {
+    tray.gate() is some(gate)
+      and (level_in(in_use, gate.picture) == 0 or needs_projector(cues, @timing, gate.picture))
+  }
+
+  prove every tray in idle { tray.ready_at() is not none }
+  prove if not idle.any(tray => tray.ready_at() is some(time) and time <= cue.at) {
+    @is_crowded_by(cue)
+  } by {
+    too_few_gates(@trays, cues, @timing, @picture_count, picture)
+  }
 
   if idle.is_empty() { return :all_lit(picture) }
 

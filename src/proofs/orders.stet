@@ -11,6 +11,8 @@ spec fn StackPlan.is_for(self, board: Storyboard, stack: Int) -> Bool {
   0 <= stack < board.stacks.size
     and @is_booked()
     and @is_between_cues()
+    and @is_up_to_date()
+    and @picture_count == board.pictures.size
     and @timing == board.timing
     and @first_projector == board.first_projector(stack)
     and @trays.size == board.stacks[stack].size
