@@ -82,10 +82,21 @@ fn read_slides(board: Storyboard, folder: Path, out: Path) -> List<Picture> fail
 fn schedule(take board: Storyboard) -> Show fails Stop {
   proved require board.is_well_formed()
 
+  claim if succeeds {
+    result.board == board and every slides in result.loading { slides.size <= board.tray_size }
+  }
+
+  claim if succeeds {
+    every cue in board.cues { result.shows(cue) }
+  }
+
   plan = planner.plan(board) catch trouble { fail :does_not_fit(trouble.describe(board)) }
-  rehearsal.rehearse(board, plan.loading(), track.encode(plan.track)) catch flaw {
+  show = rehearsal.rehearse(board, plan.loading(), track.encode(plan.track)) catch flaw {
     panic("the planner's own track failed its rehearsal: {flaw}")
   }
+
+  proof rehearsal.every_cue_is_shown(show)
+  show
 }
 
 fn summary(show: Show, frames: Frames) -> Text {

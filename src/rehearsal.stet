@@ -4,6 +4,7 @@ part proofs/rehearsal
 
 import ./bank { Bank, Refusal, Station, are_in_place }
 import ./clock { Span }
+import ./demand
 import ./playback { level_played, projector_at }
 import ./projector { Level, fade_level }
 import ./storyboard { Cue, PictureId, Slide, Storyboard, cues_on, level_in }
@@ -46,6 +47,16 @@ pub spec fn is_stack_right(
   every picture: PictureId {
     level_played(board, loading, track, stack, picture, now)
       == board.level_asked(stack, picture, now)
+  }
+}
+
+// Whether a cue's stack shows its scene and nothing else, from the end of its fade until it's over.
+pub spec fn Show.shows(self, cue: Cue) -> Bool {
+  every now in cue.at + cue.fade - 1..cue.at + cue.length {
+    every picture: PictureId {
+      level_played(@board, @loading, @track, cue.stack, picture, now)
+        == level_in(cue.scene, picture)
+    }
   }
 }
 

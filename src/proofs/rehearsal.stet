@@ -68,3 +68,20 @@ proof fn bank_is_played(
     picture,
   ) == level_played(board, loading, bank.track, stack, picture, bank.next_tick - 1)
 }
+
+pub proof fn every_cue_is_shown(show: Show) {
+  require show.board.is_well_formed(),
+    every index in 0..show.board.cues.size { not demand.is_impossible(show.board, index) }
+
+  claim every cue in show.board.cues { show.shows(cue) }
+
+  prove every index, cue in show.board.cues {
+    every now in cue.at + cue.fade - 1..cue.at + cue.length {
+      every picture: PictureId {
+        show.board.level_asked(cue.stack, picture, now) == level_in(cue.scene, picture)
+      }
+    }
+  } by {
+    demand.cue_stands(show.board, index, picture, now)
+  }
+}
