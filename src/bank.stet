@@ -32,6 +32,19 @@ pub spec fn Bank.is_on_track(self) -> Bool {
 
 pub data Refusal { at: Int, projector: Size, fault: Fault }
 
+// Whether the bank has this equipment, these trays and this track.
+pub spec fn is_bank_of(
+  bank: Bank,
+  board: Storyboard,
+  loading: [List<PictureId>],
+  track: Track,
+) -> Bool {
+  bank.track == track
+    and bank.timing == board.timing
+    and bank.stations.size == loading.size
+    and are_in_place(bank.stations, board, loading)
+}
+
 // Whether each station has its own tray, and is in its own stack.
 pub spec fn are_in_place(
   stations: [Station],

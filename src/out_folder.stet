@@ -1,9 +1,11 @@
 // The folder that a show is written to.
 import cores
 import io
+import ./bank { are_in_place, is_bank_of }
 import ./clock { Span }
 import ./loading
 import ./picture { Picture }
+import ./playback { projector_at }
 import ./png_write
 import ./preview { Snapshot }
 import ./rehearsal { Show }
@@ -52,14 +54,19 @@ pub fn write(out: Path, show: Show, slides: [Picture], frames: Frames) fails io.
 
 // The bank has to be run in order, and then a batch of its moments is drawn on all cores.
 fn write_frames(folder: Path, show: Show, slides: [Picture], frames: Frames) fails io.Error {
+  claim before preview.draw(_, _, snapshot) { is_moment_of(snapshot, show) }
+
   batch_size = 256
   var bank = show.bank()
   for start in 0..frames.count by batch_size {
-    invariant bank.is_on_track()
+    invariant bank.is_on_track() and is_bank_of(bank, show.board, show.loading, show.track)
+    invariant bank.next_tick <= frames.first + start * frames.step
 
     var snapshots = List<Snapshot>()
     for index in start..min(start + batch_size, frames.count) {
-      invariant bank.is_on_track()
+      invariant bank.is_on_track() and is_bank_of(bank, show.board, show.loading, show.track)
+      invariant bank.next_tick <= frames.first + index * frames.step
+      invariant every snapshot in snapshots { is_moment_of(snapshot, show) }
 
       at = frames.first + index * frames.step
       bank.run_through(at) catch refusal { panic("a rehearsed track was refused: {refusal}") }
@@ -71,4 +78,14 @@ fn write_frames(folder: Path, show: Show, slides: [Picture], frames: Frames) fai
       io.save("{folder}/{frame_name(snapshot.at)}", file, durable: false)
     })
   }
+}
+
+// Whether a snapshot has all of the show's projectors, just as the track leaves them in its tick.
+spec fn is_moment_of(snapshot: Snapshot, show: Show) -> Bool {
+  snapshot.stations.size == show.loading.size
+    and are_in_place(snapshot.stations, show.board, show.loading)
+    and every number, station in snapshot.stations {
+      projector_at(show.track, show.board.timing, number, station.slides.size, snapshot.at + 1)
+        == station.projector
+    }
 }

@@ -2,7 +2,7 @@
 // storyboard. Nothing here trusts the planner.
 part proofs/rehearsal
 
-import ./bank { Bank, Refusal, Station, are_in_place }
+import ./bank { Bank, Refusal, Station, is_bank_of }
 import ./clock { Span }
 import ./demand
 import ./playback { level_played, projector_at }
@@ -63,6 +63,8 @@ pub spec fn Show.shows(self, cue: Cue) -> Bool {
 // Returns the bank as it stands before the track starts.
 pub fn Show.bank(self) -> Bank {
   claim result.is_on_track()
+    and is_bank_of(result, @board, @loading, @track)
+    and result.next_tick < 0
 
   Bank(@board, @loading, @track)
 }

@@ -1,13 +1,6 @@
 // The steps of the proof that a rehearsal covers every tick and every cue.
 part of rehearsal
 
-spec fn is_bank_of(bank: Bank, board: Storyboard, loading: [List<PictureId>], cues: Track) -> Bool {
-  bank.track == cues
-    and bank.timing == board.timing
-    and bank.stations.size == loading.size
-    and are_in_place(bank.stations, board, loading)
-}
-
 // Whether the first `count` cues, and no others, have begun by the tick `now`.
 spec fn have_begun(cues: [Cue], count: Int, now: Int) -> Bool {
   0 <= count <= cues.size and every index, cue in cues { (index < count) == (cue.at <= now) }
