@@ -87,18 +87,27 @@ test "the frames show cuts, dissolves, overlaps and afterglow" with scenarios {
   })
 }
 
+test "a slide is as wide and as high as the storyboard says" with scenarios {
+  with_tool(() => {
+    write_file("show.txt", "slide 3x1\nstack s 1 at 0,1\n0 s cut a.png")
+    expect run_command("show.txt art out --from 0.2 --to 0.2").stdout.ends_with(" 1 frame\n")
+    expect screen_at(20) == [[0, 0, 0], [255, 0, 0], [0, 0, 0]]
+  })
+}
+
 test "a run leaves just its own frames, and files that aren't frames" with scenarios {
   with_tool(() => {
     expect run_command("show.txt art out --every 0.01 --to 9").stdout.ends_with("501 frames\n")
     expect screen_at(256) == screen_at(200) and screen_at(500) is not none
-    write_file("out/frames/best.png", "mine")
+    mine = ["best.png", "1887.png", "windmill.png", "00000010.txt"]
+    for name in mine { write_file("out/frames/{name}", "mine") }
 
     expect run_command("show.txt art out --from 1.95 --to 0:02.2").exit_code == 0
     expect List.filled_by(600, tick => tick).filter(tick => screen_at(tick) is not none)
       == [195, 205, 215]
 
     expect run_command("show.txt art out --no-frames").stdout.ends_with("preview: 0 frames\n")
-    expect screen_at(195) is none and read_file("out/frames/best.png") == "mine"
+    expect screen_at(195) is none and mine.all(name => read_file("out/frames/{name}") == "mine")
   })
 }
 
@@ -147,11 +156,25 @@ test "a storyboard that's wrong or missing exits with 2" with scenarios {
   })
 }
 
+test "a run that's refused leaves the earlier show as it was" with scenarios {
+  with_tool(() => {
+    expect run_command("show.txt art out --every 4").exit_code == 0
+    before = (written_show(), screen_at(400))
+    for (cue, exit_code) in [("cut a.png+b.png", 1), ("wipe a.png", 2), ("cut d.png", 2)] {
+      write_file("show.txt", "stack s 1\n0 s {cue}")
+      expect run_command("show.txt art out").exit_code == exit_code
+      expect (written_show(), screen_at(400)) == before
+    }
+  })
+}
+
 test "an input is never written over" with scenarios {
   with_tool(() => {
-    write_file("loading.txt", show_text)
-    expect run_command("loading.txt art .") == refusal(2, "loading.txt is where the output goes")
-    expect read_file("loading.txt") == show_text
+    for name in ["loading.txt", "cues.bin"] {
+      write_file(name, show_text)
+      expect run_command("{name} art .") == refusal(2, "{name} is where the output goes")
+      expect read_file(name) == show_text
+    }
 
     expect run_command("show.txt art out").exit_code == 0
     write_file("show.txt", "stack s 1\n0 s cut 00000000.png")

@@ -29,15 +29,43 @@ test "a projector is shown cold, warm, lit and moving" {
   expect looks_of(projector) == (cold_lamp, moving_tray)
 }
 
-test "the time is spelled out" {
-  frame = panel_of(least_width, 9012, [])
-  rows = List.filled_by(5, y => {
+// The five rows of some text, dot by dot.
+fn dots_at(frame: Picture, left: Int, top: Int, count: Int) -> List<Text> {
+  List.filled_by(5, y => {
     List
-      .filled_by(27, x => if frame.get(33 + 2 * x, 22 + 2 * y) == text_color { "#" } else { "." })
+      .filled_by(count, x => if frame.get(left + 2 * x, top + 2 * y) == text_color {
+        "#"
+      } else {
+        "."
+      })
       .join("")
   })
+}
 
-  expect rows == [
+test "a tray's ring turns as it moves, above the number of the slot that it's bringing" {
+  var projector = Projector(timing, 2)
+  expect dots_at(panel_of(160, 0, [projector]), 137, 41, 3) == [".#.", "##.", ".#.", ".#.", "###"]
+
+  projector.obey(:advance)
+  for _ in 0..50 { projector.tick() }
+  frame = panel_of(160, 0, [projector])
+  expect dots_at(frame, 137, 41, 3) == ["###", "..#", "###", "#..", "###"]
+  expect frame.get(155, 20) != moving_tray and frame.get(154, 24) == moving_tray
+}
+
+test "projectors go on to further rows, and are shaded by their stacks" {
+  stations =
+    List.filled_by(4, stack => Station { stack, slides: [], projector: Projector(timing, 0) })
+  var frame = Picture.black(120, height(120, 4))
+  draw(edit frame, 0, 0, stations)
+  expect frame.height == 162
+  for stack, (x, y) in [(0, 54), (40, 54), (80, 54), (0, 108)] {
+    expect frame.get(x, y) == stack_shades[stack % 2] and frame.get(x + 20, y + 20) == cold_lamp
+  }
+}
+
+test "the time is spelled out" {
+  expect dots_at(panel_of(least_width, 9012, []), 33, 22, 27) == [
     ".#......###.###......#..###",
     "##...#....#.#.#.....##....#",
     ".#......###.#.#......#..###",

@@ -89,7 +89,7 @@ test "a scene can't have more slides than the stack has projectors" {
 
 test "the first trouble is the earliest, whatever its line or stack" {
   expect trouble_in("stack s 2\nstack t 1\n0 s animate 0.5 x1 a b c\n0.6 t cut a+b")
-    .starts_with("line 4: the cue at 0:00.60 ")
+    .starts_with("line 4: the cue at 0:00.60 doesn't fit on t: ")
 }
 
 // A model of one projector: the picture in its gate, and when it could show another.

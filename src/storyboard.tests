@@ -47,6 +47,17 @@ test "with no end, the show runs until its fades and their afterglow are over" {
   expect parse("stack s 1\n1 s cut a\n2 s cut black").end == 240
 }
 
+test "a show may end as its last cue finishes, and not a tick sooner" {
+  expect parse("stack s 1\n1 s dissolve 2 a\n3 end").end == 300
+  expect mistake_in("stack s 1\n1 s dissolve 2 a\n2.99 end").starts_with("line 3: the show ends")
+}
+
+test "an animation may run to the clock's last tick, and no further" {
+  expect parse("stack s 2\n99:59:59.59 s animate 0.1 x2 a b").cues.size == 4
+  expect mistake_in("stack s 2\n99:59:59.60 s animate 0.1 x2 a b")
+    .ends_with("runs past 99:59:59.99")
+}
+
 test "a file from Windows is read" {
   expect parse("\u{feff}stack s 1\r\n0 s cut a\r\n").pictures == ["a"]
 }
