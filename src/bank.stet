@@ -140,8 +140,6 @@ inline fn Bank.run_tick(edit self) fails Refusal {
   }
 
   while @track.orders.get(@next_order) is some(order) and order.at == @next_tick {
-    invariant @has_equipment_of(old self) and old @next_order <= @next_order <= @track.orders.size
-    invariant every index in 0..@next_order { @track.orders[index].at <= @next_tick }
     invariant every number, station in @stations {
       obeying(
         old @stations[number].projector,
@@ -161,11 +159,6 @@ inline fn Bank.run_tick(edit self) fails Refusal {
     obeying(old @stations[number].projector, orders_for(@track.orders, number), @next_tick)
       == station.projector
   } by {
-    filter_join(
-      @track.orders[..@next_order],
-      @track.orders[@next_order..],
-      order => order.projector == number,
-    )
     playback.other_ticks_are_ignored(
       old @stations[number].projector,
       orders_for(@track.orders[..@next_order], number),

@@ -40,7 +40,6 @@ pub proof fn carries_on(unit: Projector, command: Command, elapsed: Int) {
     total = unit.timing.time_to_dark(length)
     remaining = max(total - elapsed - 1, 0)
     next = unit.after_tick()
-    prove next.level() * length <= full * next.dimmer.left
     prove next.level() * total <= full * remaining
     prove next.level() * unit.timing.afterglow * total <= full * unit.timing.afterglow * remaining
     prove (unit.heat - full) * total <= full * unit.timing.afterglow * remaining

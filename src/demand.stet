@@ -60,8 +60,5 @@ proof fn stays_last(board: Storyboard, index: Int, now: Int, count: Int) {
   claim cues_on(board.cues[..count], board.cues[index].stack).last() is some(last)
     and (last == board.cues[index] or last.at > now)
 
-  if count > index + 1 {
-    stays_last(board, index, now, count - 1)
-    prove not is_impossible(board, count - 1)
-  }
+  if count > index + 1 { stays_last(board, index, now, count - 1) }
 }

@@ -34,7 +34,6 @@ pub proof fn none_is_refused(
 
   if now > -track.lead_in {
     orders = orders_for(track.orders, number)
-    times_rise(orders, timing)
     all_are_obeyed(
       orders,
       timing,
@@ -44,16 +43,6 @@ pub proof fn none_is_refused(
       orders.find_where(order => order.at >= now) else orders.size,
     )
   }
-}
-
-pub proof fn times_rise(orders: [Order], timing: Timing) {
-  require is_paced(orders, timing)
-
-  claim every later in 0..orders.size {
-    every earlier in 0..later { orders[earlier].at < orders[later].at }
-  }
-
-  if not orders.is_empty() { times_rise(orders[..orders.size - 1], timing) }
 }
 
 // Whether the projector has obeyed these orders, and the tick `now` is about to begin.
@@ -83,7 +72,6 @@ proof fn all_are_obeyed(
     and has_obeyed(unit, orders[..count], now)
 
   if now > start {
-    times_rise(orders, timing)
     is_due = count > 0 and orders[count - 1].at == now - 1
     all_are_obeyed(orders, timing, slide_count, start, now - 1, count - Int(is_due))
     if played(Projector(timing, slide_count), orders, start, now - 1) is some(before) {
@@ -94,7 +82,6 @@ proof fn all_are_obeyed(
         prove obeying(before, orders, now - 1) == before.after_command(order.command)
         prove slot_after(orders[..count])
           == slot_after(orders[..count - 1]) + Int(order.command == :advance)
-        prove slot_after(orders[..count]) <= slot_after(orders)
         if count > 1 {
           projector.is_ready(
             before,

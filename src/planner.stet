@@ -283,7 +283,6 @@ fn StackPlan.bring_in(edit self, slide: Slide, cue: Cue) fails Problem {
   @order(cue.at, index, :fade(slide.level, cue.fade))
   @trays[index].load(slide.picture, slide.level, cue.at)
   spec added = @orders[old @orders.size..]
-  prove @orders == old @orders + added
   proof adding_orders(old @orders, added, @first_projector + index, @first_projector + @trays.size)
   prove is_booked(@trays[index], orders_for(old @orders, @first_projector + index) + added, @timing)
 }

@@ -106,7 +106,6 @@ proof fn too_few_gates(
   claim pictures_in_need(cues, timing, picture_count).size > trays.size
 
   pictures = trays.map(tray => picture_in(tray)) + [picture]
-  prove pictures.all_distinct(each => each)
   all_are_counted(pictures, cues, timing, picture_count)
 }
 
@@ -132,7 +131,6 @@ proof fn all_are_counted(pictures: [Int], cues: [Cue], timing: Timing, picture_c
   claim pictures_in_need(cues, timing, picture_count).size >= pictures.size
 
   prove every picture in pictures { range_list(0, picture_count)[picture] == picture }
-  prove every picture in pictures { pictures_in_need(cues, timing, picture_count).has(picture) }
 
   pigeonhole(pictures, picture => picture, pictures_in_need(cues, timing, picture_count))
 }

@@ -67,13 +67,6 @@ proof fn adding_orders(orders: [Order], added: [Order], number: Int, count: Int)
   }
 
   filter_join(orders, added, order => order.projector == number)
-  filter_all(added, order => order.projector == number)
-  prove every other in 0..count {
-    other == number or orders_for(orders + added, other) == orders_for(orders, other)
-  } by {
-    filter_join(orders, added, order => order.projector == other)
-    if other != number { filter_none(added, order => order.projector == other) }
-  }
 }
 
 proof fn joined_are_booked(stacks: [StackPlan], timing: Timing) {
@@ -114,14 +107,6 @@ proof fn two_are_booked(
   require are_booked(trays, orders, 0, timing), are_booked(more_trays, more, trays.size, timing)
 
   claim are_booked(trays + more_trays, orders + more, 0, timing)
-
-  prove every number in 0..trays.size + more_trays.size {
-    orders_for(orders + more, number)
-      == orders_for(if number < trays.size { orders } else { more }, number)
-  } by {
-    filter_join(orders, more, order => order.projector == number)
-    filter_none(if number < trays.size { more } else { orders }, order => order.projector == number)
-  }
 }
 
 // Sorting by time leaves each projector's own orders as they were.
@@ -131,8 +116,6 @@ proof fn sorting_keeps_turns(sorted: [Order], orders: [Order], number: Int, timi
 
   claim orders_for(sorted, number) == orders_for(orders, number)
 
-  pacing.times_rise(orders_for(orders, number), timing)
-  permutation_filter(sorted, orders, order => order.projector == number)
   permutation_sorted(orders_for(sorted, number), orders_for(orders, number), (a, b) => a.at < b.at)
 }
 
@@ -151,13 +134,8 @@ proof fn whole_plan_plays(planned: Plan, stacks: [StackPlan], board: Storyboard)
     }
   }
 
-  prove every count in 0..=stacks.size {
-    stacks[..count].sum(each => each.trays.size) == board.first_projector(count)
-  }
-
   joined_are_booked(stacks, board.timing)
   prove every tray in planned.trays { tray.capacity == board.tray_size }
-  prove every order in planned.track.orders { -board.timing.warmup <= order.at }
   prove every number, tray in planned.trays {
     every now: Int {
       projector_at(planned.track, board.timing, number, tray.slides.size, now) is not none

@@ -40,9 +40,6 @@ proof fn intent_is_asked(
 
   claim intent.level_of(picture) == board.level_asked(stack, picture, now)
 
-  filter_join(board.cues[..count], board.cues[count..], cue => cue.at <= now)
-  filter_all(board.cues[..count], cue => cue.at <= now)
-  filter_none(board.cues[count..], cue => cue.at <= now)
   prove board.cues.filter(cue => cue.at <= now) == board.cues[..count]
 }
 
