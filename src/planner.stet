@@ -126,8 +126,8 @@ type StackPlan {
   trays: List<Tray>,
   orders: List<Order> = [],
   last_cue: Cue? = none,
-  fitted: ProofOnly<List<Cue>> = proof_only([]),
-  picture_count: ProofOnly<Size>,
+  fitted: ProofOnly<List<Cue>> = proof_only([]),  // the stack's cues so far
+  picture_count: ProofOnly<Size>,                 // in the whole storyboard
 }
 
 fn StackPlan.fit(edit self, cue: Cue) fails Problem {
@@ -144,16 +144,13 @@ fn StackPlan.fit(edit self, cue: Cue) fails Problem {
   // The lamps are sent to the cue's levels, by fades that start at exactly its time.
   claim if succeeds { @adds_orders_for(cue, old self) and @is_set_to(cue.scene) }
 
+  // A cue is refused just when it's impossible, or this loading has no slot for it.
   claim if succeeds {
     not cuts_in(cue, old @fitted) and not (old self).is_crowded_by(cue)
   }
 
   claim if fails Problem(problem) {
-    match problem {
-      :overlap(_, _) => cuts_in(cue, old @fitted)
-      :trays_full(_) => is_out_of_slots(@trays, cue.at)
-      else => (old self).is_crowded_by(cue)
-    }
+    @has_problem(problem, cue) and @has_history_of(old self) and @adds_orders_for(cue, old self)
   }
 
   if @last_cue is some(last) and cue.at < last.at + last.length {
@@ -199,6 +196,15 @@ spec fn StackPlan.is_set_to(self, scene: [Slide]) -> Bool {
   }
 }
 
+// Whether what's said of a cue is true.
+spec fn StackPlan.has_problem(self, problem: Problem, cue: Cue) -> Bool {
+  match problem {
+    :overlap(_, _) => cuts_in(cue, @fitted)
+    :too_many_slides | :all_lit(_) | :too_soon(_, _) => @is_crowded_by(cue)
+    :trays_full(_) => is_out_of_slots(@trays, cue.at)
+  }
+}
+
 // Whether no tray can take a slide at that time, and one whose lamp is out has no slot left.
 spec fn is_out_of_slots(trays: [Tray], at: Time) -> Bool {
   (every tray in trays { not tray.can_load(at) }) and any tray in trays {
@@ -213,10 +219,9 @@ fn StackPlan.fade_gate(edit self, index: Size, cue: Cue) {
     order.at < cue.at or order.projector != @first_projector + index
   }
 
-  proved require is_scene(cue.scene, @picture_count), follows(@trays[index], @fitted, @timing)
-  proved require @last_cue == @fitted.last()
-  proved require if @last_cue is some(last) { is_scene(last.scene, @picture_count) }
+  proved require @is_ready_for(cue), follows(@trays[index], @fitted, @timing)
 
+  // The order matches the booking, and starts at exactly the cue's time.
   claim @is_booked() and @adds_orders_for(cue, old self) and @has_history_of(old self)
   claim follows(@trays[index], @fitted + [cue], @timing)
     and picture_in(@trays[index]) == picture_in(old @trays[index])
@@ -229,19 +234,7 @@ fn StackPlan.fade_gate(edit self, index: Size, cue: Cue) {
   if wanted != current {
     @trays[index].fade(wanted, cue.at, cue.fade)
     @order(cue.at, index, :fade(wanted, cue.fade))
-    spec added = @orders[old @orders.size..]
-    prove @orders == old @orders + added
-    proof adding_orders(
-      old @orders,
-      added,
-      @first_projector + index,
-      @first_projector + @trays.size,
-    )
-    prove is_booked(
-      @trays[index],
-      orders_for(old @orders, @first_projector + index) + added,
-      @timing,
-    )
+    prove @is_booked() by { only_one_has_orders(old self, self, index) }
   }
 }
 
@@ -249,6 +242,7 @@ fn StackPlan.bring_in(edit self, slide: Slide, cue: Cue) fails Problem {
   proved require @is_booked(), @is_midway_through(cue)
   proved require cue.scene.has(slide), not is_in_a_gate(@trays, slide.picture)
 
+  // The orders allow for the afterglow, the travel and the warmup, and the fade is on the cue.
   claim if succeeds {
     @is_booked() and @adds_orders_for(cue, old self) and @has_history_of(old self)
   }
@@ -266,14 +260,7 @@ fn StackPlan.bring_in(edit self, slide: Slide, cue: Cue) fails Problem {
     }
   }
 
-  claim if fails Problem(problem) {
-    problem is not :overlap(_, _)
-      and if problem is :trays_full(_) {
-        is_out_of_slots(@trays, cue.at)
-      } else {
-        (old self).is_crowded_by(cue)
-      }
-  }
+  claim if fails Problem(problem) { @has_problem(problem, cue) and identical(self, old self) }
 
   index = choose_tray(@trays, cue.at) else fail @why_none_is_free(slide.picture, cue)
 
@@ -282,9 +269,7 @@ fn StackPlan.bring_in(edit self, slide: Slide, cue: Cue) fails Problem {
   @order(cue.at - @timing.warmup, index, :warm)
   @order(cue.at, index, :fade(slide.level, cue.fade))
   @trays[index].load(slide.picture, slide.level, cue.at)
-  spec added = @orders[old @orders.size..]
-  proof adding_orders(old @orders, added, @first_projector + index, @first_projector + @trays.size)
-  prove is_booked(@trays[index], orders_for(old @orders, @first_projector + index) + added, @timing)
+  prove @is_booked() by { only_one_has_orders(old self, self, index) }
 }
 
 fn StackPlan.order(edit self, at: Int, index: Size, command: Command) {
@@ -318,8 +303,7 @@ fn StackPlan.why_none_is_free(self, picture: PictureId, cue: Cue) -> Problem {
   proved require (any slide in cue.scene { slide.picture == picture }),
     not is_in_a_gate(@trays, picture)
 
-  claim result is not :overlap(_, _)
-  claim if result is :trays_full(_) { is_out_of_slots(@trays, cue.at) } else { @is_crowded_by(cue) }
+  claim @has_problem(result, cue)
 
   // A slide that this cue fades out is no help, since it would stay longer if the cue were later.
   in_use = cue.scene + (@last_cue?.scene else [])

@@ -22,11 +22,16 @@ spec fn StackPlan.has_gates_for(self, cues: [Cue], to_come: [Slide]) -> Bool {
 
 // Whether the gates have been faded for a cue, whose new slides may have yet to be brought in.
 spec fn StackPlan.is_midway_through(self, cue: Cue) -> Bool {
+  @is_ready_for(cue)
+    and are_distinct(@trays, @picture_count)
+    and every tray in @trays { follows(tray, @fitted + [cue], @timing) }
+}
+
+// Whether this cue and the one before it have proper scenes.
+spec fn StackPlan.is_ready_for(self, cue: Cue) -> Bool {
   @last_cue == @fitted.last()
     and (@last_cue is none or @last_cue is some(last) and is_scene(last.scene, @picture_count))
     and is_scene(cue.scene, @picture_count)
-    and are_distinct(@trays, @picture_count)
-    and every tray in @trays { follows(tray, @fitted + [cue], @timing) }
 }
 
 spec fn StackPlan.is_crowded_by(self, cue: Cue) -> Bool {

@@ -58,15 +58,23 @@ spec fn is_booked(tray: Tray, orders: [Order], timing: Timing) -> Bool {
     }
 }
 
-proof fn adding_orders(orders: [Order], added: [Order], number: Int, count: Int) {
-  require every order in added { order.projector == number }
-
-  claim orders_for(orders + added, number) == orders_for(orders, number) + added
-  claim every other in 0..count {
-    other == number or orders_for(orders + added, other) == orders_for(orders, other)
+// Orders that are added for one projector come after its own, and leave the others' alone.
+proof fn only_one_has_orders(before: StackPlan, plan: StackPlan, index: Int) {
+  require before.orders.is_prefix_of(plan.orders)
+  require every order in plan.orders[before.orders.size..] {
+    order.projector == plan.first_projector + index
   }
 
-  filter_join(orders, added, order => order.projector == number)
+  claim orders_for(plan.orders, plan.first_projector + index)
+    == orders_for(before.orders, plan.first_projector + index) + plan.orders[before.orders.size..]
+  claim every other in plan.first_projector..plan.first_projector + plan.trays.size {
+    other == plan.first_projector + index
+      or orders_for(plan.orders, other) == orders_for(before.orders, other)
+  }
+
+  added = plan.orders[before.orders.size..]
+  prove plan.orders == before.orders + added
+  filter_join(before.orders, added, order => order.projector == plan.first_projector + index)
 }
 
 proof fn joined_are_booked(stacks: [StackPlan], timing: Timing) {
