@@ -19,10 +19,11 @@ SPEC.md is a short brief, so these were decided here.
 2. Every cue shows the slides that I asked for, as bright as I asked, at the time that I wrote.
 3. If my show doesn't fit, I'm told the first cue that's in trouble. No cue is moved to make it fit.
 4. Unless I'm told that trays are full, no other loading would have played the cue that's reported,
-   even with larger trays. Full trays are only about the planner's own loading, in which a picture
-   stays in its gate and a new one goes to the emptiest tray that's ready, or the first of those. I'm
-   told so when a slide can't be loaded, and either a projector is ready but full, or some are idle
-   and all of those are full. Another loading may then still play my show.
+   even with larger trays. Full trays are only about the planner's own loading, and another may still
+   play my show. In that loading a picture stays in its gate, and a new one goes to the emptiest tray
+   that's ready, or the first of those. When no tray can take a slide, I'm told that trays are full if
+   a projector is ready but full, or if some are idle and all of those are full. An idle projector has
+   no slide of this scene or the one before.
 5. The loading lists fit my trays, and belong to the cue track that's beside them.
 6. The preview shows what the cue track really does, with the lamps' light added together.
 
@@ -40,7 +41,8 @@ SPEC.md is a short brief, so these were decided here.
 - Light that adds up to more than white is shown as white.
 - A picture keeps its shape, and is centered on black. What's transparent is black. Color profiles are
   ignored, and every picture is taken as sRGB.
-- A picture's name is a path inside PICTURES, and can't have a space, `+` or `#`.
+- A picture's name is a path inside PICTURES, and can't have a space, `+` or `#`. Two names are two
+  pictures to the planner, even if they lead to one file.
 - A show that doesn't fit, or a bad input, leaves OUT as it was. Any other run removes the earlier
   frames in OUT/frames, which are the files named with eight digits and .png.
 - A run is refused if an input is one of its outputs, or is in OUT/frames.

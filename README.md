@@ -59,23 +59,42 @@ once. So a quick animation needs a projector for each of its pictures.
 
 ## How far to trust it
 
-**Proved,** of the simulated projector and the planner's bookings:
-- Whatever commands a projector gets, its tray never moves while its lamp glows. It refuses them.
-- The waits for a change of slide are always long enough: after them no command is refused, and the
-  next slide reaches its level by the end of its fade.
-- No tray is booked with more slides than it holds, or with two slides closer than those waits.
-  Turning the bookings into a track and a list isn't proved.
+The rules are in NOTES.md. The proofs are of the simulated projector in src/projector.stet, and not of
+a real one.
 
-**Checked on every run,** before anything is written: the track's bytes are decoded and played on the
-loaded trays. No command may be refused, and in every hundredth of a second each stack's dimmers have to
-show just the slides that the cues ask for, at their levels. It's proved that this comparison overlooks
-no picture.
+**Proved,** for every storyboard once it has been read:
+- Whatever commands a projector gets, its tray never moves while its lamp glows. It refuses them.
+- It never has to refuse the planner's orders, which always wait for the afterglow, the travel and the
+  warmup. No tray gets more slides than it holds.
+- Each cue puts its slides in the gates and sends their lamps to its levels, and the other lamps to
+  black. Every fade starts at exactly the time of a cue for its stack, and has that cue's length.
+- A cue is *impossible* if it cuts into the one before it, or if more pictures need a projector at its
+  time than its stack has. No show with such a cue is accepted, and none comes before the cue that's
+  reported. The reported cue is itself impossible, unless the report is of full trays.
+- Full trays are reported only if no tray, as the planner has loaded them, can take the slide, and
+  one whose lamp is out has no slot left. Another loading may still fit (rule 4).
+- Each preview frame is drawn from the projectors as the track leaves them in that frame's tick.
+  The drawing itself is only tested.
+
+**Proved,** for any file: the readers of storyboards and PNG files never panic, and always finish.
+That leaves out running out of memory, and a small file can ask for gigabytes.
+
+**Checked on every run,** before anything is written: every cue shows its slides on time. The track's
+bytes are decoded and played on the loaded trays, and the program stops if they're wrong. It's proved
+that this rehearsal overlooks nothing. If it passes, no order was refused, and in every hundredth of a
+second of the show and the track, each stack's dimmers show just what the cues ask for. So each cue's
+scene is fully up from the end of its fade. That the planner's track always passes is only tested.
 
 **Only tested:**
-- The cue that's reported is the first in trouble, and no other loading would have got past it, unless
-  trays are full. This is compared with a search of every loading, on small shows.
-- Reading storyboards and PNG files, scaling, the text of the loading lists, and writing frames.
-- The tables of light, against the same sum in floating point.
+- No loading could play an impossible cue. This is compared with a search of every loading, on small
+  shows with up to three stacks, animations and cues that overlap.
+- The very cue at which trays are full, against a model of the planner's loading. The words and times
+  in a report have examples only.
+- loading.txt and cues.bin, as they're written, play the show. Drawn shows are played from the two
+  files by readers of the tests' own, and compared with the storyboard and the frames.
+- The readers give the right cues and pixels, and pictures are scaled rightly.
+- Drawing and writing frames: where each stack's light falls, the panel, and the tables of light,
+  against the same sum in floating point.
 - After a crash or a disk error, a cue track is only found beside its own loading lists.
 
 ## Size and speed

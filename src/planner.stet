@@ -4,7 +4,8 @@
 // the lamp has gone dark, the tray has moved and the lamp has warmed again. If the picture comes
 // back while it's still in a gate, that projector shows it again, which is how an animation outruns
 // the trays. So a picture never keeps two projectors busy, and when the cues are taken in order of
-// time, the stack only runs out if more pictures need one at the same moment than it has.
+// time, the stack only runs out if more pictures need one at the same moment than it has, or if its
+// trays fill up. demand.stet defines that need, and pacing.stet the waits between orders.
 part proofs/gates, proofs/orders
 
 import ./clock { Time }
