@@ -40,8 +40,13 @@ pub proof fn carries_on(unit: Projector, command: Command, elapsed: Int) {
     total = unit.timing.time_to_dark(length)
     remaining = max(total - elapsed - 1, 0)
     next = unit.after_tick()
+
+    // The heat is the larger of two amounts. The dimmer's stays under the line, as the fade is no
+    // longer than the wait.
     prove next.level() * total <= full * remaining
     prove next.level() * unit.timing.afterglow * total <= full * unit.timing.afterglow * remaining
+
+    // And what's left of the old heat falls at least as fast as the line does.
     prove (unit.heat - full) * total <= full * unit.timing.afterglow * remaining
   }
 }

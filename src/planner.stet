@@ -311,11 +311,6 @@ fn StackPlan.why_none_is_free(self, picture: PictureId, cue: Cue) -> Problem {
   idle = @trays.filter(tray => tray.gate() is some(gate) and level_in(in_use, gate.picture) == 0)
 
   spec cues = @fitted + [cue]
-  prove every tray in @trays {
-    tray.gate() is some(gate)
-      and (level_in(in_use, gate.picture) == 0 or needs_projector(cues, @timing, gate.picture))
-  }
-
   prove every tray in idle { tray.ready_at() is not none }
   prove if not idle.any(tray => tray.ready_at() is some(time) and time <= cue.at) {
     @is_crowded_by(cue)

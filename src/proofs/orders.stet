@@ -71,10 +71,6 @@ proof fn only_one_has_orders(before: StackPlan, plan: StackPlan, index: Int) {
     other == plan.first_projector + index
       or orders_for(plan.orders, other) == orders_for(before.orders, other)
   }
-
-  added = plan.orders[before.orders.size..]
-  prove plan.orders == before.orders + added
-  filter_join(before.orders, added, order => order.projector == plan.first_projector + index)
 }
 
 proof fn joined_are_booked(stacks: [StackPlan], timing: Timing) {
