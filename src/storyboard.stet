@@ -65,6 +65,13 @@ pub spec fn is_scene(scene: [Slide], picture_count: Int) -> Bool {
 
 // The level at which a scene shows a picture, which is 0 if it doesn't have it.
 pub fn level_in(scene: [Slide], picture: PictureId) -> Level {
+  // The planner, the rehearsal and their claims all go by this.
+  claim if scene.any(slide => slide.picture == picture) {
+    any slide in scene { slide.picture == picture and slide.level == result }
+  } else {
+    result == 0
+  }
+
   scene.first_where(slide => slide.picture == picture)?.level else 0
 }
 
