@@ -65,14 +65,18 @@ pub spec fn is_scene(scene: [Slide], picture_count: Int) -> Bool {
 
 // The level at which a scene shows a picture, which is 0 if it doesn't have it.
 pub fn level_in(scene: [Slide], picture: PictureId) -> Level {
-  // The planner, the rehearsal and their claims all go by this.
-  claim if scene.any(slide => slide.picture == picture) {
-    any slide in scene { slide.picture == picture and slide.level == result }
-  } else {
-    result == 0
-  }
-
   scene.first_where(slide => slide.picture == picture)?.level else 0
+}
+
+// The planner, the rehearsal and their claims all go by `level_in`, so it has a claim of its own.
+pub proof fn level_is_the_slides(scene: [Slide], picture: PictureId) {
+  claim if scene.any(slide => slide.picture == picture) {
+    any slide in scene {
+      slide.picture == picture and slide.level == level_in(scene, picture)
+    }
+  } else {
+    level_in(scene, picture) == 0
+  }
 }
 
 // The level at which the storyboard wants a stack to show a picture, once the tick `now` is over.
