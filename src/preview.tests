@@ -20,6 +20,7 @@ test "each stack's slide falls where the stack is aimed, with the panel below th
   height: Side,
   places: [(Across, Down); 3],
 ) {
+  set_time_limit(120s)
   var text = "slide {width}x{height}\n"
   for color, (x, y) in places { text.add("stack s{color} 2 at {x},{y}\n") }
   for color in 0..3 { text.add("0 s{color} cut ramp{color}\n") }
