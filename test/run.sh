@@ -12,10 +12,6 @@ END
 grep -q '2  windows.png' out/loading.txt
 test "$(ls out/frames | wc -l)" -eq 381
 
-# A storyboard may come from another program, as it does with `slideshow <(make-cues) art out`.
-cat "$demo/mill-valley.txt" | "$PROGRAM" /dev/fd/3 "$demo/pictures" piped --no-frames 3<&0 > printed
-cmp out/cues.bin piped/cues.bin
-
 # With one projector fewer, the sails can't turn.
 sed 's/^stack sails  3/stack sails  2/' "$demo/mill-valley.txt" > short.txt
 code=0

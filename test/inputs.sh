@@ -1,0 +1,42 @@
+#!/bin/sh
+# Gives the built program, $PROGRAM, a storyboard by each way that a shell can, in an empty folder.
+set -eu
+demo=$(dirname "$0")/../demo
+
+schedule() { "$PROGRAM" "$1" "$demo/pictures" out --no-frames; }
+
+by_name() { schedule "$1"; }
+by_link() { ln -sf "$1" link && schedule link; }
+by_stdin() { schedule /dev/stdin < "$1"; }
+by_descriptor() { schedule /dev/fd/3 3< "$1"; }
+by_pipe() { cat "$1" | schedule /dev/stdin; }
+by_substitution() { cat "$1" | schedule /dev/fd/3 3<&0; }  # as in `slideshow <(make-cues) art out`
+
+by_named_pipe() {
+  mkfifo fifo
+  timeout 60 cp "$1" fifo &
+  schedule fifo
+}
+
+# Each way gives the same show.
+by_name "$demo/mill-valley.txt" > expected
+mv out first
+for way in link stdin descriptor pipe substitution named_pipe; do
+  "by_$way" "$demo/mill-valley.txt" > printed
+  cmp expected printed
+  diff -r first out
+  rm -r out
+done
+
+# No way to the file itself lets a run write over it.
+mkdir -p out/frames
+for file in out/cues.bin out/loading.txt out/frames/00000000.png; do
+  cp "$demo/mill-valley.txt" "$file"
+  for way in name link stdin descriptor; do
+    code=0
+    "by_$way" "$file" > printed 2> message || code=$?
+    test "$code" -eq 2 || { echo "$file by $way: exit $code" && exit 1; }
+    grep -q 'is where the output goes' message
+    cmp "$demo/mill-valley.txt" "$file"
+  done
+done
