@@ -27,11 +27,12 @@ fn is_frame_name(name: Str) -> Bool {
     and stem.bytes.all(byte => byte.is_digit())
 }
 
-// Whether writing a show to `out` could replace or remove this file.
+// Whether writing a show to `out` could replace or remove this file. An input may be a pipe, which
+// has no full path for `is_within` to compare.
 pub fn is_output(path: Path, out: Path) -> Bool fails io.Error {
   io.is_same_file(path, track_file(out))
     or io.is_same_file(path, loading_file(out))
-    or io.is_within(path, frames_folder(out))
+    or (io.stat(path)?.kind == :file and io.is_within(path, frames_folder(out)))
 }
 
 // The ticks that get a preview frame.
