@@ -1,6 +1,7 @@
 // These tests run the real main on a simulated machine.
 import server/scenarios {
-  CommandResult, check_concurrent, read_file, read_file_bytes, run_command, write_file,
+  CommandResult, check_concurrent, read_file, read_file_bytes, run_command, start_command,
+  write_file,
 }
 import ./booth { Unit }
 import ./light { Beam }
@@ -185,6 +186,16 @@ test "an input is never written over" with scenarios {
 
 test "output that can't be written exits with 3" with scenarios {
   with_tool(() => { expect run_command("show.txt art other.txt").exit_code == 3 })
+}
+
+test "a summary that can't be printed exits with 3, and the show is still written" with scenarios {
+  with_tool(() => {
+    process = start_command("show.txt art out --no-frames", has_piped_output: true)
+    process.close_output()
+    expect process.wait_for_exit(10s) == 3
+    expect process.stderr().starts_with("slideshow: the show is written, but ")
+    expect read_file_bytes("out/cues.bin") is not none
+  })
 }
 
 test "two runs into one folder act as if one came after the other" with scenarios {

@@ -20,4 +20,9 @@ test "$code" -eq 1
 grep -q "^slideshow: line 25: the cue at 0:16.90 doesn't fit on sails" message
 test ! -e other
 
+# The summary goes to a full disk.
+code=0
+"$PROGRAM" "$demo/mill-valley.txt" "$demo/pictures" out --no-frames > /dev/full 2> message || code=$?
+test "$code" -eq 3
+
 "$PROGRAM" --help | grep -q usage
