@@ -106,7 +106,7 @@ fn summary(show: Show, frames: Frames) -> Text {
   rate = F64(show.track_bytes.size * clock.ticks_per_second) / F64(show.board.end)
   "{cues} in {clock.format(show.board.end)}, with {slides} in {trays}\n"
     + "cue track: {show.track_bytes.size} bytes, {rate.to_fixed(1)} a second\n"
-    + "preview: {frames.count.with_noun("frame", "frames")}"
+    + "preview: {frames.count.with_noun("frame", "frames")}\n"
 }
 
 // Nothing is written until the show has been rehearsed and every picture has been read.
@@ -117,7 +117,9 @@ fn run(options: Options) fails Stop {
   show = schedule(board)
   slides = read_slides(show.board, options.pictures.path(), out)
   out_folder.write(out, show, slides, frames) catch e { fail :write_failed("{e}") }
-  Console.print(summary(show, frames))
+  io.write_stdout(summary(show, frames)) catch e {
+    fail :write_failed("the show is written, but its summary isn't: {e}")
+  }
 }
 
 fn report(exit_code: u8, message: Str) -> u8 {
