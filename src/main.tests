@@ -112,6 +112,15 @@ test "a run leaves just its own frames, and files that aren't frames" with scena
   })
 }
 
+test "a run removes a frame that an interrupted one had half written" with scenarios {
+  with_tool(() => {
+    leftover = "out/frames/.00001059.png.9dfabf652ab23a17.saving~"
+    write_file(leftover, "half a frame")
+    expect run_command("show.txt art out --no-frames").exit_code == 0
+    expect read_file(leftover) is none
+  })
+}
+
 test "times for frames that make no sense exit with 2" with scenarios {
   with_tool(() => {
     expect run_command("show.txt art out --every 0") == refusal(2, "--every can't be 0")
