@@ -1,7 +1,7 @@
 // These tests run the real main on a simulated machine.
 import server/scenarios {
-  CommandResult, check_concurrent, read_file, read_file_bytes, run_command, start_command,
-  write_file,
+  CommandResult, check_concurrent, main_host, read_file, read_file_bytes, run_command,
+  start_command, write_file,
 }
 import ./booth { Unit }
 import ./light { Beam }
@@ -225,6 +225,26 @@ test "whatever fails, a track is only found beside its own loading lists" with s
     _ = simulate(() => run_command("show.txt art out --every 4"))
     found = written_show()
     expect found.0 is none or found == first or found == second
+  })
+}
+
+// Every file in OUT, even the hidden ones.
+fn files_in_out() -> List<(Text, List<u8>)> {
+  files = main_host().edit_disk(disk => disk.files.map((path, bytes) => (copy path, copy bytes)))
+  files.filter(file => file.0.starts_with("out/")).sorted()
+}
+
+test "whatever fails, the next run leaves just what it would in a new folder" with scenarios {
+  with_tool(() => {
+    expect run_command("other.txt art out --every 4").exit_code == 0
+    fresh = files_in_out()
+    expect fresh.map(file => file.0)
+      == ["out/cues.bin", "out/frames/00000000.png", "out/loading.txt"]
+
+    // NOTES.md doesn't promise that frames outlast a power cut.
+    _ = simulate(except: [:power_loss], () => run_command("show.txt art out --every 4"))
+    expect run_command("other.txt art out --every 4").exit_code == 0
+    expect files_in_out() == fresh
   })
 }
 
