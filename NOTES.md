@@ -44,7 +44,8 @@ SPEC.md is a short brief, so these were decided here.
 - A picture's name is a path inside PICTURES, and can't have a space, `+` or `#`. Two names are two
   pictures to the planner, even if they lead to one file.
 - A show that doesn't fit, or a bad input, leaves OUT as it was. Any other run removes the earlier
-  frames in OUT/frames, which are the files named with eight digits and .png.
+  frames in OUT/frames, which are the files named with eight digits and .png, and any hidden file
+  that an interrupted run was saving.
 - A run is refused if an input is one of its outputs, or is in OUT/frames.
 - Frames aren't synced to disk, so run again after a power cut.
 - The clock and the preview's panel set these limits: times up to 99:59:59.99, 99 projectors in a

@@ -1,5 +1,6 @@
 // The folder that a show is written to.
 import cores
+import file_changes
 import io
 import ./bank { are_in_place, is_bank_of }
 import ./clock { Span }
@@ -44,13 +45,18 @@ pub fn write(out: Path, show: Show, slides: [Picture], frames: Frames) fails io.
   io.make_folders(frames_folder(out))
   _lock = io.lock("{out}/")
   io.remove(track_file(out))
-  for name in io.list_names(frames_folder(out)) {
-    if is_frame_name(name) { io.remove("{frames_folder(out)}/{name}", durable: false) }
-  }
-
+  remove_frames(frames_folder(out))
   write_frames(frames_folder(out), show, slides, frames)
   io.save(loading_file(out), loading.lists(show))
   io.save(track_file(out), show.track_bytes)
+}
+
+// Removes the frames of earlier runs, even those that were only half written.
+fn remove_frames(folder: Path) fails io.Error {
+  _ = file_changes.remove_temps(folder)
+  for name in io.list_names(folder) {
+    if is_frame_name(name) { io.remove("{folder}/{name}", durable: false) }
+  }
 }
 
 // The bank has to be run in order, and then a batch of its moments is drawn on all cores.
