@@ -62,6 +62,11 @@ test "a file from Windows is read" {
   expect parse("\u{feff}stack s 1\r\n0 s cut a\r\n").pictures == ["a"]
 }
 
+test "a cue after a comment and a lone CR isn't taken for more of the comment" {
+  expect mistake_in("stack s 2\n0 s cut a  # dawn\r5 s cut b\n")
+    == "line 2: there's a CR inside the line, and only LF or CR LF can end one"
+}
+
 test "a mistake in the equipment is reported with its line" {
   expect mistake_in("") == "line 1: the storyboard has no cues"
   expect mistake_in("\ntray 0") == "line 2: a tray holds from 1 to 999 slides"
