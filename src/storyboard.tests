@@ -67,6 +67,27 @@ test "a cue after a comment and a lone CR isn't taken for more of the comment" {
     == "line 2: there's a CR inside the line, and only LF or CR LF can end one"
 }
 
+table LineEnd | characters: Str {
+  lf          | "\n"
+  cr_lf       | "\r\n"
+  cr          | "\r"
+}
+
+test "however its lines end, a storyboard is read in full or refused" (ends: [(Bool, LineEnd); 5]) {
+  lines = ["tray 5", "stack s 2", "0 s cut a", "1 s animate 1 x2 b a", "9 end"]
+  var text = ""
+  for index, (has_comment, end) in ends {
+    text.add("{lines[index]}{if has_comment { " # note" } else { "" }}{end.characters}")
+  }
+
+  board = parse(text) catch _ {
+    expect ends.any(((_, end)) => end == :cr)
+    return
+  }
+
+  expect board == parse(lines.join("\n"))
+}
+
 test "a mistake in the equipment is reported with its line" {
   expect mistake_in("") == "line 1: the storyboard has no cues"
   expect mistake_in("\ntray 0") == "line 2: a tray holds from 1 to 999 slides"
