@@ -29,6 +29,7 @@ SPEC.md is a short brief, so these were decided here.
 
 ## Other rules
 - Times are in whole hundredths of a second. A finer one is refused, and never rounded.
+- A storyboard's lines end with LF or CR LF. A CR in the middle of a line is a mistake.
 - The track starts one warmup before 0:00, with each tray's first slide already in the gate.
 - A tray may move once its fade out is over and the whole afterglow has passed since that fade began,
   even if the lamp wasn't at full. It moves as soon as it may, and its lamp warms as late as it may.

@@ -116,6 +116,12 @@ pub fn parse(text: Str) -> Storyboard fails Mistake {
   var reader = Reader {}
   for line in text.trim_prefix("\u{feff}").lines() {
     reader.line += 1
+
+    // Some editors show a lone CR as a line's end, so a comment could hide a cue after it.
+    if line.trim().has('\r') {
+      fail reader.mistake("there's a CR inside the line, and only LF or CR LF can end one")
+    }
+
     words = line.cut('#').0.words().list()
     first = words.first() else continue
     if first[0].is_digit() { reader.read_cue(words) } else { reader.read_setting(words) }
