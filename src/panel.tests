@@ -1,4 +1,4 @@
-import ./projector { Timing, full }
+import ./projector { Level, Timing, full }
 
 const timing = Timing { travel: 100, warmup: 1, afterglow: 1 }
 
@@ -28,6 +28,17 @@ test "a projector is shown cold, warm, lit and moving" {
   projector.obey(:advance)
   expect looks_of(projector) == (cold_lamp, moving_tray)
 }
+
+fn lit_at(level: Level) -> Projector {
+  var projector = Projector(timing, 1)
+  projector.obey(:warm)
+  projector.tick()
+  projector.obey(:fade(level, 1))
+  projector.tick()
+  projector
+}
+
+test "a lamp at 15% isn't marked as unseen" { expect looks_of(lit_at(150)).0 != warm_lamp }
 
 // The five rows of some text, dot by dot.
 fn dots_at(frame: Picture, left: Int, top: Int, count: Int) -> List<Text> {
