@@ -30,7 +30,7 @@ test "a projector is shown cold, warm, lit and moving" {
 }
 
 fn lit_at(level: Level) -> Projector {
-  var projector = Projector(timing, 1)
+  var projector = Projector(Timing { ..timing, afterglow: 4 }, 1)
   projector.obey(:warm)
   projector.tick()
   projector.obey(:fade(level, 1))
@@ -39,6 +39,23 @@ fn lit_at(level: Level) -> Projector {
 }
 
 test "a lamp at 15% isn't marked as unseen" { expect looks_of(lit_at(150)).0 != warm_lamp }
+
+test "at any level, and as it cools, a lamp is dull red unless it glows, and then brighter" {
+  for level in 0..=full {
+    var projector = lit_at(level)
+    for _ in 0..=projector.timing.afterglow {
+      color = looks_of(projector).0
+      if projector.glow() == 0 {
+        expect color == warm_lamp
+      } else {
+        for part in 0..3 { expect color[part] > warm_lamp[part] }
+      }
+
+      projector.obey(:fade(0, 1))
+      projector.tick()
+    }
+  }
+}
 
 // The five rows of some text, dot by dot.
 fn dots_at(frame: Picture, left: Int, top: Int, count: Int) -> List<Text> {
