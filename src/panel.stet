@@ -22,6 +22,9 @@ const moving_tray: Color = [80, 220, 255]
 const cold_lamp: Color = [8, 8, 10]
 const warm_lamp: Color = [84, 22, 14]
 
+// A lamp that glows is drawn at least this bright, so that it outshines one that's only warm.
+const faintest_glow = 185
+
 pub const least_width = clock_cells * cell_width
 
 // The projectors go on to another row where the frame is too narrow for them.
@@ -72,8 +75,8 @@ fn pixels(distance: F64) -> Int { distance.round().to_int() else panic("a ring i
 // A lamp that's on but can't be seen on the screen is marked in dull red.
 fn lamp_color(projector: Projector) -> Color {
   if projector.warmup_left is none { return cold_lamp }
-  glow = light.lamp_color(projector.glow())
-  if glow[0] > warm_lamp[0] { glow } else { warm_lamp }
+  if projector.glow() == 0 { return warm_lamp }
+  light.lamp_color(max(projector.glow(), faintest_glow))
 }
 
 fn fill(edit frame: Picture, left: Int, top: Int, width: Int, rows: Int, color: Color) {
