@@ -144,6 +144,24 @@ test "a picture that can't be used exits with 2, and writes nothing" with scenar
   })
 }
 
+test "a picture's name may be any spelling of a path inside the folder" with scenarios {
+  with_tool(() => {
+    write_file("art/old/d.png", flat_png([1, 2, 3]))
+    for name in ["old/d.png", "./old/d.png", "old/./d.png", "old//d.png"] {
+      write_file("show.txt", "slide 3x3\nstack s 1\n0 s cut {name}")
+      expect run_command("show.txt art out --to 0").exit_code == 0
+      expect screen_at(0) == List.filled(3, [u8(1), 2, 3])
+    }
+
+    write_file("d.png", flat_png([1, 2, 3]))
+    for name in ["./../d.png", "old/../../d.png", "/d.png"] {
+      write_file("show.txt", "stack s 1\n0 s cut {name}")
+      expect run_command("show.txt art out")
+        == refusal(2, "{name} isn't inside the folder of pictures")
+    }
+  })
+}
+
 test "a show that doesn't fit exits with 1, and writes nothing" with scenarios {
   with_tool(() => {
     write_file("show.txt", "stack s 1\n0 s cut a.png\n2 s cut b.png")
