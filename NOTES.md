@@ -42,8 +42,9 @@ SPEC.md is a short brief, so these were decided here.
 - Light that adds up to more than white is shown as white.
 - A picture keeps its shape, and is centered on black. What's transparent is black. Color profiles are
   ignored, and every picture is taken as sRGB.
-- A picture's name is a path inside PICTURES, and can't have a space, `+` or `#`. Two names are two
-  pictures to the planner, even if they lead to one file.
+- A picture's name is a path inside PICTURES, and can't have a space, `+`, `#` or a `..` step, or go
+  through a link that leads out. Two names are two pictures to the planner, even if they lead to one
+  file.
 - A show that doesn't fit, or a bad input, leaves OUT as it was. Any other run removes the earlier
   frames in OUT/frames, which are the files named with eight digits and .png, and any hidden file
   that an interrupted run was saving.

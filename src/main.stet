@@ -69,8 +69,10 @@ fn read_storyboard(path: Path, out: Path) -> Storyboard fails Stop {
 
 fn read_slides(board: Storyboard, folder: Path, out: Path) -> List<Picture> fails Stop {
   cores.map(board.pictures, name => {
-    path =
-      folder.inside(name) else fail Stop.bad_input("{name} isn't inside the folder of pictures")
+    path = folder.resolve_inside(name) catch _ {
+      fail Stop.bad_input("{name} isn't inside the folder of pictures")
+    }
+
     picture = png_read.decode(read_input(path, out)) catch png_read.Unreadable(reason) {
       fail Stop.bad_input("{name}: {reason.message}")
     }
