@@ -53,6 +53,11 @@ pub fn plan(board: Storyboard) -> Plan fails Trouble {
     }
   }
 
+  // Full trays, like any other problem, are only reported if `fit` has found them for that cue.
+  claim if fails Trouble(trouble) {
+    any StackPlan.fit(_, cue) failed problem { cue == trouble.cue and problem == trouble.problem }
+  }
+
   // Each projector has a tray that fits, and never refuses an order.
   claim if succeeds {
     result.trays.size == board.first_projector(board.stacks.size)
