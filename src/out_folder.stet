@@ -42,6 +42,9 @@ pub data Frames { first: Size, step: Span, count: Size }
 // The old track goes first and the new one comes last, so a track is never found beside the loading
 // lists of another show.
 pub fn write(out: Path, show: Show, slides: [Picture], frames: Frames) fails io.Error {
+  // The crash simulation wouldn't notice if the removal weren't synced.
+  claim before io.save(_, _, _) { io.remove(track_file(out), durable: true) returned _ }
+
   io.make_folders(frames_folder(out))
   _lock = io.lock("{out}/")
   io.remove(track_file(out))
