@@ -88,8 +88,9 @@ scene is fully up from the end of its fade. That the planner's track always pass
 **Only tested:**
 - No loading could play an impossible cue. This is compared with a search of every loading, on small
   shows with up to three stacks, animations and cues that overlap.
-- The very cue at which trays are full, against a model of the planner's loading. The words and times
-  in a report have examples only.
+- The very cue at which trays are full, against a model of the planner's loading.
+- A cue that's moved to the time in its report is rid of that trouble, and no sooner. The words in a
+  report have examples only.
 - loading.txt and cues.bin, as they're written, play the show. Drawn shows are played from the two
   files by readers of the tests' own, and compared with the storyboard and the frames.
 - The readers give the right cues and pixels, and pictures are scaled rightly.

@@ -175,6 +175,43 @@ test "the cue that's reported is the first that no loading could fit" (drawn: Dr
   }
 }
 
+// Returns the problem with a cue if it's moved to `at`, and its stack has only these cues before
+// it.
+fn problem_if_moved(board: Storyboard, earlier: [Cue], cue: Cue, at: Time) -> Problem? {
+  _ = plan(Storyboard {
+    ..board,
+    cues: earlier + [Cue { ..cue, at }],
+    end: at + cue.length,
+  }) catch trouble {
+    return trouble.problem
+  }
+
+  none
+}
+
+test "a cue that's moved to the time in its report is rid of that trouble, and no sooner" (
+  drawn: Drawn,
+) {
+  var sketch = drawn.sketch()
+  while not sketch.lines.is_empty() {
+    board = storyboard.parse(sketch.storyboard_text())
+    _ = plan(board) catch trouble {
+      Trouble { cue, problem } = trouble
+      if problem is :too_soon(_, until) | :overlap(_, until) {
+        index = board.cues.find(cue) else panic("the board has no such cue")
+        earlier = board.cues[..index].filter(other => other.stack == cue.stack)
+        expect problem_if_moved(board, earlier, cue, until - 1) == problem
+        expect problem_if_moved(board, earlier, cue, until) != problem
+      }
+
+      _ = sketch.lines.remove(cue.line - sketch.first_cue_line())
+      continue
+    }
+
+    return
+  }
+}
+
 type Slots = Int where 1 <= it <= 3
 
 // A model of one projector that also counts its slides.
