@@ -2,6 +2,17 @@
 
 ## Open questions
 SPEC.md is a short brief, so these were decided here.
+- **Must every track be "a few bytes per second"?** It isn't if animations run at once and seldom
+  fall into step. Two with steps of 0.2 and 0.17 take 20 bytes a second, and a third at 0.13 makes it
+  52. Loops for each stack would mend that, but they'd change the format of cues.bin.
+- **Should a run be refused for needing too much memory?** It isn't, as the brief gives no limit. A
+  48 KB PNG of 20,000 by 20,000 pixels takes 1.2 GB, and so does one line that animates 3.6 million
+  steps. A limit on pixels and on steps would refuse those with a message, and some real shows too.
+- **Should frames outlast a power cut?** They don't, even if the run had finished, so a good track
+  may be left with missing or stale frames. Syncing them added up to 0.2 seconds to the demo, but it
+  waits for the whole disk, which may be busy.
+- **How much light does a half-transparent pixel throw?** Its bytes are halved, as a browser does on
+  black, so white gives about a fifth of its light. Halving the light would match the lamps and scaling.
 - **Is a cue's time the start of its dissolve, or the end?** The start. A cut is fully up at its time,
   and a dissolve is fully up when its length has passed.
 - **May a lamp warm up while its tray moves?** No. The motor takes the lamp's supply, so changing a
@@ -38,7 +49,8 @@ SPEC.md is a short brief, so these were decided here.
 - With no `end`, a show runs until its last fade and afterglow are over. An `end` before a cue has
   finished is a mistake in the storyboard.
 - A lamp's light follows an S-curve of its dimmer, so 50% gives about half and 25% about a sixth. It
-  reddens as it dims. After a cut it glows at a quarter of its level, which fades over the afterglow.
+  reddens as it dims. After a cut it glows at a quarter of its level. That fades over the afterglow
+  from full, and sooner from a lower level.
 - Light that adds up to more than white is shown as white.
 - A picture keeps its shape, and is centered on black. What's transparent is black. Color profiles are
   ignored, and every picture is taken as sRGB.
@@ -49,6 +61,8 @@ SPEC.md is a short brief, so these were decided here.
   frames in OUT/frames, which are the files named with eight digits and .png, and any hidden file
   that an interrupted run was saving.
 - A run is refused if an input is one of its outputs, or is in OUT/frames.
+- If several pictures are bad, any one of them may be reported.
+- If the summary can't be printed, the run exits with 3, though the show has been written.
 - Frames aren't synced to disk, so run again after a power cut.
 - The clock and the preview's panel set these limits: times up to 99:59:59.99, 99 projectors in a
   stack, 999 slots in a tray, and sizes and places up to 9999 pixels.

@@ -74,7 +74,7 @@ a real one.
 - Full trays are reported only if no tray, as the planner has loaded them, can take the slide, and
   one whose lamp is out has no slot left. Another loading may still fit (rule 4).
 - Each preview frame is drawn from the projectors as the track leaves them in that frame's tick.
-  The drawing itself is only tested.
+  The drawing itself is only tested, and so are the choice of ticks and the frames' names.
 
 **Proved,** for any file: the readers of storyboards and PNG files never panic, and always finish.
 That leaves out running out of memory, and a small file can ask for gigabytes.
@@ -96,10 +96,15 @@ scene is fully up from the end of its fade. That the planner's track always pass
 - The readers give the right cues and pixels, and pictures are scaled rightly.
 - Drawing and writing frames: where each stack's light falls, the panel, and the tables of light,
   against the same sum in floating point.
-- After a crash or a disk error, a cue track is only found beside its own loading lists.
+- After a crash or a disk error, a cue track is only found beside its own loading lists. Only the
+  first step is proved: the old track is removed, and that's synced, before anything is saved.
+- After a crash or a disk error, the next run leaves just its own files. A power cut can lose frames.
 
 ## Size and speed
 
 On four cores it draws about 75 frames a second at 1920x1080. A 24-minute show of 1,200 six-megapixel
 pictures on 15 projectors, with a frame for each second, takes 17 seconds and 700 MB. Every picture is
 kept in memory at the size of a slide, and each cue or step of an animation takes about 350 bytes.
+
+Dissolves take a few bytes of track a second, and an animation takes a few bytes in all. But
+animations that run at once, and seldom fall into step, take 2 or 3 bytes for every step.
