@@ -1,32 +1,10 @@
 # Notes
 
 ## Open questions
-SPEC.md is a short brief, so these were decided here.
-- **Must every track be "a few bytes per second"?** It isn't if animations run at once and seldom
-  fall into step. Two with steps of 0.2 and 0.17 take 20 bytes a second, and a third at 0.13 makes it
-  52. Loops for each stack would mend that, but they'd change the format of cues.bin.
-- **Should a run be refused for needing too much memory?** It isn't, as the brief gives no limit. A
-  48 KB PNG of 20,000 by 20,000 pixels takes 1.2 GB, and so does one line that animates 3.6 million
-  steps. A limit on pixels and on steps would refuse those with a message, and some real shows too.
-- **Should frames outlast a power cut?** They don't, even if the run had finished, so a good track
-  may be left with missing or stale frames. Syncing them added up to 0.2 seconds to the demo, but it
-  waits for the whole disk, which may be busy.
-- **How much light does a half-transparent pixel throw?** Its bytes are halved, as a browser does on
-  black, so white gives about a fifth of its light. Halving the light would match the lamps and scaling.
-- **Is a cue's time the start of its dissolve, or the end?** The start. A cut is fully up at its time,
-  and a dissolve is fully up when its length has passed.
-- **May a lamp warm up while its tray moves?** No. The motor takes the lamp's supply, so changing a
-  slide costs the afterglow, the travel and the warmup, one after the other.
-- **May a tray go backward?** No. A picture that comes back after its tray has moved on needs a second
-  copy, which the loading list shows.
-- **How hard should the planner try to save slots?** It gives a new slide to the emptiest tray that's
-  free, and doesn't look ahead. So it may report full trays where a cleverer loading would just fit.
-  With `tray 2` and `stack s 3`, it refuses `0 s animate 5 x1 a b c d a e f` at f, though the trays
-  a f, b d and c e would play it.
-- **Which pictures?** PNG files only, of any kind.
+None.
 
 ## Rules that must always hold
-1. A tray never moves while its lamp is visibly glowing.
+1. A tray never moves while its lamp is visibly glowing, in either direction, or across a restart.
 2. Every cue shows the slides that I asked for, as bright as I asked, at the time that I wrote.
 3. If my show doesn't fit, I'm told the first cue that's in trouble. No cue is moved to make it fit.
 4. Unless I'm told that trays are full, no other loading would have played the cue that's reported,
@@ -37,14 +15,26 @@ SPEC.md is a short brief, so these were decided here.
    no slide of this scene or the one before.
 5. The loading lists fit my trays, and belong to the cue track that's beside them.
 6. The preview shows what the cue track really does, with the lamps' light added together.
+7. However long a loop runs, every showing puts the same light on the screen at the same times as the
+   first, and as the show would with `end`.
+8. A loop is never put off to make it fit. A show without one gets nothing of a loop's: no moves home,
+   no extra lines, and a track that plays once.
 
 ## Other rules
 - Times are in whole hundredths of a second. A finer one is refused, and never rounded.
 - A storyboard's lines end with LF or CR LF. A CR in the middle of a line is a mistake.
+- A cue's time is the start of its dissolve. A cut is fully up at its time, and a dissolve is fully up
+  when its length has passed.
 - The track starts one warmup before 0:00, with each tray's first slide already in the gate.
 - A tray may move once its fade out is over and the whole afterglow has passed since that fade began,
   even if the lamp wasn't at full. It moves as soon as it may, and its lamp warms as late as it may.
-- A lamp stays warm, and unseen, until its tray next moves.
+- A lamp can't warm while its tray moves, so changing a slide costs the afterglow, the travel and the
+  warmup, one after the other.
+- A lamp stays warm, and unseen, until its tray next moves, even from one showing into the next.
+- A tray only goes backward, or passes empty slots, on its way home. A picture that comes back after
+  its tray has moved on needs a second copy, which the loading list shows.
+- The planner doesn't look ahead to save slots (rule 4). With `tray 2` and `stack s 3`, it refuses
+  `0 s animate 5 x1 a b c d a e f` at f, though the trays a f, b d and c e would play it.
 - A cue can't start until the dissolve or animation before it on its stack has finished.
 - With no `end`, a show runs until its last fade and afterglow are over. An `end` before a cue has
   finished is a mistake in the storyboard.
@@ -52,8 +42,9 @@ SPEC.md is a short brief, so these were decided here.
   reddens as it dims. After a cut it glows at a quarter of its level. That fades over the afterglow
   from full, and sooner from a lower level.
 - Light that adds up to more than white is shown as white.
-- A picture keeps its shape, and is centered on black. What's transparent is black. Color profiles are
-  ignored, and every picture is taken as sRGB.
+- Pictures are PNG files, of any kind. Color profiles are ignored, and every picture is taken as sRGB.
+- A picture keeps its shape, and is centered on black. What's transparent is black. A half-transparent
+  pixel has its bytes halved, as in a browser, so white gives about a fifth of its light.
 - A picture's name is a path inside PICTURES, and can't have a space, `+`, `#` or a `..` step, or go
   through a link that leads out. Two names are two pictures to the planner, even if they lead to one
   file.
@@ -63,6 +54,27 @@ SPEC.md is a short brief, so these were decided here.
 - A run is refused if an input is one of its outputs, or is in OUT/frames.
 - If several pictures are bad, any one of them may be reported.
 - If the summary can't be printed, the run exits with 3, though the show has been written.
-- Frames aren't synced to disk, so run again after a power cut.
-- The clock and the preview's panel set these limits: times up to 99:59:59.99, 99 projectors in a
-  stack, 999 slots in a tray, and sizes and places up to 9999 pixels.
+
+### Loops
+- `TIME loop` follows the rules of `TIME end`, and TIME is the next showing's 0:00. Each stack's last
+  scene, as the lines are written, must be `black`. If not, the first such stack declared is named.
+- Trays are loaded as with `end`. Each then takes the shorter way round to slot 1, backward in a tie,
+  as soon as it may move after its last fade out. Each slot takes one travel, with no pause between.
+  A tray with one slide or none stays put.
+- The track starts again one warmup before TIME, and by then every projector must be at slot 1 and
+  free to move. One with no slides always is. Otherwise the last to come to rest is reported, the
+  lowest in a tie, with the soonest time that would fit. That's only about the planner's own loading.
+- A troubled cue is reported ahead of the loop, and both ahead of a bad picture.
+- The summary's soonest time is the first at which `loop` would be accepted, so it also waits for every
+  cue to finish, even one that only holds black.
+- The frame at TIME is the next showing's first. `--from` may only pass TIME if `--to` does.
+
+### Limits
+- The clock and the preview's panel set these: times up to 99:59:59.99, 99 projectors in a stack, 999
+  slots in a tray, and sizes and places up to 9999 pixels.
+- The track is more than a few bytes a second if animations run at once and seldom fall into step. Two
+  with steps of 0.2 and 0.17 take 20 bytes a second, and a third at 0.13 makes it 52.
+- No run is refused for the memory that it needs. A 48 KB PNG of 20,000 by 20,000 pixels takes 1.2 GB,
+  and so does one line that animates 3.6 million steps.
+- Frames aren't synced to disk. A power cut may leave a good track with missing or stale frames, even
+  if the run had finished, so run again after one.
