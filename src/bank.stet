@@ -15,6 +15,7 @@ pub type Bank {
   pub readonly stations: List<Station>,
   pub readonly next_tick: Int,
   pub readonly timing: Timing,
+  pub readonly tray_size: Size,
   pub readonly track: Track,
   next_order: Size = 0,
 }
@@ -26,7 +27,8 @@ pub spec fn Bank.is_on_track(self) -> Bool {
     and @next_order <= @track.orders.size
     and every index, order in @track.orders { (index < @next_order) == (order.at < @next_tick) }
     and every number, station in @stations {
-      projector_at(@track, @timing, number, station.slides.size, @next_tick) == station.projector
+      projector_at(@track, @timing, @tray_size, number, station.slides.size, @next_tick)
+        == station.projector
     }
 }
 
@@ -41,6 +43,7 @@ pub spec fn is_bank_of(
 ) -> Bool {
   bank.track == track
     and bank.timing == board.timing
+    and bank.tray_size == board.tray_size
     and bank.stations.size == loading.size
     and are_in_place(bank.stations, board, loading)
 }
@@ -63,6 +66,7 @@ pub fn Bank.new(board: Storyboard, loading: [List<PictureId>], take track: Track
 
   claim result.track == track
     and result.timing == board.timing
+    and result.tray_size == board.tray_size
     and result.next_tick == -track.lead_in
   claim result.stations.size == loading.size and are_in_place(result.stations, board, loading)
   claim if track.is_in_order() { result.is_on_track() }
@@ -72,26 +76,32 @@ pub fn Bank.new(board: Storyboard, loading: [List<PictureId>], take track: Track
     invariant stations.size == board.first_projector(index)
       and are_in_place(stations, board, loading)
     invariant every station in stations {
-      station.projector == Projector(board.timing, station.slides.size)
+      station.projector == Projector(board.timing, board.tray_size, station.slides.size)
     }
 
     for place in 0..stack.size {
       invariant stations.size == board.first_projector(index) + place
         and are_in_place(stations, board, loading)
       invariant every station in stations {
-        station.projector == Projector(board.timing, station.slides.size)
+        station.projector == Projector(board.timing, board.tray_size, station.slides.size)
       }
 
       slides = loading[stations.size]
       stations.push(Station {
         stack: index,
         slides,
-        projector: Projector(board.timing, slides.size),
+        projector: Projector(board.timing, board.tray_size, slides.size),
       })
     }
   }
 
-  Bank { stations, next_tick: -track.lead_in, timing: board.timing, track }
+  Bank {
+    stations,
+    next_tick: -track.lead_in,
+    timing: board.timing,
+    tray_size: board.tray_size,
+    track,
+  }
 }
 
 // Runs the track, the motors and the lamps until the tick at `time` is over.
@@ -114,6 +124,7 @@ pub fn Bank.run_through(edit self, time: Int) fails Refusal {
 spec fn Bank.has_equipment_of(self, other: Bank) -> Bool {
   @track == other.track
     and @timing == other.timing
+    and @tray_size == other.tray_size
     and @stations.size == other.stations.size
     and every number, station in @stations {
       station.stack == other.stations[number].stack

@@ -9,7 +9,7 @@ pub data Unit { stack: Text, slides: List<Text>, projector: Projector }
 pub fn Unit.picture(self) -> Text? { @slides.get(@projector.slot) }
 
 // Fills the trays as the lists say.
-pub fn load(lists: Str, timing: Timing) -> List<Unit> {
+pub fn load(lists: Str, timing: Timing, tray_size: Size) -> List<Unit> {
   paragraphs = lists.split_text("\n\n").list()
   expect paragraphs[0] == "Set every tray to slot 1 before the track starts."
 
@@ -28,7 +28,7 @@ pub fn load(lists: Str, timing: Timing) -> List<Unit> {
       slides.push(picture)
     }
 
-    projector = Projector(timing, slides.size)
+    projector = Projector(timing, tray_size, slides.size)
     units.push(Unit { stack: place.trim_prefix("("), slides, projector })
   }
 

@@ -17,6 +17,7 @@ pub spec fn Timing.may_follow(self, first: Command, second: Command, elapsed: In
 pub spec fn Projector.is_doing(self, command: Command, elapsed: Int) -> Bool {
   match command {
     :advance => @travel_left == max(@timing.travel - elapsed, 0) and @warmup_left is none
+    :home(_) => @travel_left == max(@timing.travel - elapsed, 0) and @warmup_left is none
     :warm => @warmup_left == max(@timing.warmup - elapsed, 0)
     :fade(to, length) => @is_warm()
       and @dimmer.to == to

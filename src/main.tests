@@ -315,7 +315,7 @@ test "trays filled from loading.txt play cues.bin as the storyboard and the fram
 
     (some(bytes), some(lists)) = written_show() else panic("a file is missing")
     timing = Timing { travel: sketch.travel, warmup: sketch.warmup, afterglow: sketch.afterglow }
-    var units = booth.load(lists, timing)
+    var units = booth.load(lists, timing, slots)
     expect units.size == sketch.stacks.sum() and units.all(unit => unit.slides.size <= slots)
 
     steps = sketch.steps()

@@ -93,7 +93,13 @@ spec fn is_moment_of(snapshot: Snapshot, show: Show) -> Bool {
   snapshot.stations.size == show.loading.size
     and are_in_place(snapshot.stations, show.board, show.loading)
     and every number, station in snapshot.stations {
-      projector_at(show.track, show.board.timing, number, station.slides.size, snapshot.at + 1)
-        == station.projector
+      projector_at(
+        show.track,
+        show.board.timing,
+        show.board.tray_size,
+        number,
+        station.slides.size,
+        snapshot.at + 1,
+      ) == station.projector
     }
 }

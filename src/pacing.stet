@@ -22,6 +22,7 @@ pub spec fn slot_after(orders: [Order]) -> Int { orders.count(order => order.com
 pub proof fn none_is_refused(
   track: Track,
   timing: Timing,
+  tray_size: Size,
   number: Int,
   slide_count: Size,
   now: Int,
@@ -30,13 +31,14 @@ pub proof fn none_is_refused(
   require slot_after(orders_for(track.orders, number)) < max(slide_count, 1)
   require every order in track.orders { -track.lead_in <= order.at }
 
-  claim projector_at(track, timing, number, slide_count, now) is not none
+  claim projector_at(track, timing, tray_size, number, slide_count, now) is not none
 
   if now > -track.lead_in {
     orders = orders_for(track.orders, number)
     all_are_obeyed(
       orders,
       timing,
+      tray_size,
       slide_count,
       -track.lead_in,
       now,
@@ -47,7 +49,7 @@ pub proof fn none_is_refused(
 
 // Whether the projector has obeyed these orders, and the tick `now` is about to begin.
 spec fn has_obeyed(unit: Projector, orders: [Order], now: Int) -> Bool {
-  order = orders.last() else return unit == Projector(unit.timing, unit.slide_count)
+  order = orders.last() else return unit == Projector(unit.timing, unit.tray_size, unit.slide_count)
   unit.slot == slot_after(orders) and unit.is_doing(order.command, now - order.at)
 }
 
@@ -55,6 +57,7 @@ spec fn has_obeyed(unit: Projector, orders: [Order], now: Int) -> Bool {
 proof fn all_are_obeyed(
   orders: [Order],
   timing: Timing,
+  tray_size: Size,
   slide_count: Size,
   start: Int,
   now: Int,
@@ -66,15 +69,16 @@ proof fn all_are_obeyed(
     every index, order in orders { (index < count) == (order.at < now) }
   decreases now - start
 
-  claim played(Projector(timing, slide_count), orders, start, now) is some(unit)
+  claim played(Projector(timing, tray_size, slide_count), orders, start, now) is some(unit)
     and unit.timing == timing
+    and unit.tray_size == tray_size
     and unit.slide_count == slide_count
     and has_obeyed(unit, orders[..count], now)
 
   if now > start {
     is_due = count > 0 and orders[count - 1].at == now - 1
-    all_are_obeyed(orders, timing, slide_count, start, now - 1, count - Int(is_due))
-    if played(Projector(timing, slide_count), orders, start, now - 1) is some(before) {
+    all_are_obeyed(orders, timing, tray_size, slide_count, start, now - 1, count - Int(is_due))
+    if played(Projector(timing, tray_size, slide_count), orders, start, now - 1) is some(before) {
       if is_due {
         order = orders[count - 1]
         playback.other_ticks_are_ignored(before, [], orders[..count - 1], now - 1)

@@ -55,9 +55,10 @@ fn draw_projector(edit frame: Picture, x: Int, y: Int, projector: Projector) {
 
   // The ring turns by one mark as the tray moves by one slot.
   still_to_turn = F64(projector.travel_left) / F64(projector.timing.travel)
+  direction = if projector.way_home == :backward { -1.0 } else { 1.0 }
   color = if projector.is_moving() { moving_tray } else { still_tray }
   for mark in 0..tray_marks {
-    angle = tau * (F64(mark) - still_to_turn) / F64(tray_marks)
+    angle = tau * (F64(mark) - direction * still_to_turn) / F64(tray_marks)
     draw_disc(
       edit frame,
       x + pixels(tray_radius * angle.cos()),

@@ -1,4 +1,4 @@
-import ./projector { Level, Timing, full }
+import ./projector { Command, Level, Timing, Way, full }
 
 const timing = Timing { travel: 100, warmup: 1, afterglow: 1 }
 
@@ -15,7 +15,7 @@ fn looks_of(projector: Projector) -> (Color, Color) {
 }
 
 test "a projector is shown cold, warm, lit and moving" {
-  var projector = Projector(timing, 2)
+  var projector = Projector(timing, 5, 2)
   expect looks_of(projector) == (cold_lamp, still_tray)
   projector.obey(:warm)
   projector.tick()
@@ -30,7 +30,7 @@ test "a projector is shown cold, warm, lit and moving" {
 }
 
 fn lit_at(level: Level) -> Projector {
-  var projector = Projector(Timing { ..timing, afterglow: 4 }, 1)
+  var projector = Projector(Timing { ..timing, afterglow: 4 }, 5, 1)
   projector.obey(:warm)
   projector.tick()
   projector.obey(:fade(level, 1))
@@ -71,7 +71,7 @@ fn dots_at(frame: Picture, left: Int, top: Int, count: Int) -> List<Text> {
 }
 
 test "a tray's ring turns as it moves, above the number of the slot that it's bringing" {
-  var projector = Projector(timing, 2)
+  var projector = Projector(timing, 5, 2)
   expect dots_at(panel_of(160, 0, [projector]), 137, 41, 3) == [".#.", "##.", ".#.", ".#.", "###"]
 
   projector.obey(:advance)
@@ -81,9 +81,55 @@ test "a tray's ring turns as it moves, above the number of the slot that it's br
   expect frame.get(155, 20) != moving_tray and frame.get(154, 24) == moving_tray
 }
 
+// The digit below the only projector of a panel.
+fn slot_shown(projector: Projector) -> List<Text> {
+  dots_at(panel_of(160, 0, [projector]), 137, 41, 3)
+}
+
+// Returns a projector whose tray of five is full, and has been moved on by this many slots.
+fn moved_on(slots: Size) -> Projector {
+  var projector = Projector(timing, 5, 5)
+  for _ in 0..slots {
+    projector.obey(:advance)
+    for _ in 0..timing.travel { projector.tick() }
+  }
+
+  projector
+}
+
+fn has_moving_tray(projector: Projector) -> Bool {
+  panel_of(160, 0, [projector]).rgb.chunks(3).any(pixel => pixel == moving_tray)
+}
+
+test "a tray is shown as moving all the way home, with each slot's number in turn" {
+  (way, slots) = each((Way.backward, [2, 1, 0][..]), (Way.forward, [4, 0][..]))
+  var projector = moved_on(3)
+  for slot in slots {
+    projector.obey(:home(way))
+    digit = slot_shown(moved_on(slot))
+    for tick in 1..=timing.travel {
+      projector.tick()
+      expect slot_shown(projector) == digit
+      expect has_moving_tray(projector) == (slot != 0 or tick < timing.travel)
+    }
+  }
+}
+
+test "a ring turns the way that its tray does" {
+  command = each(Command.advance, :home(:forward), :home(:backward))
+  var projector = moved_on(1)
+  projector.obey(command)
+  for _ in 0..25 { projector.tick() }
+
+  // The rightmost mark has gone a quarter of the way to the next, which is down if it's clockwise.
+  frame = panel_of(160, 0, [projector])
+  expect (frame.get(155, 18) == moving_tray) == (command == :home(:backward))
+  expect (frame.get(155, 22) == moving_tray) == (command != :home(:backward))
+}
+
 test "projectors go on to further rows, and are shaded by their stacks" {
   stations =
-    List.filled_by(4, stack => Station { stack, slides: [], projector: Projector(timing, 0) })
+    List.filled_by(4, stack => Station { stack, slides: [], projector: Projector(timing, 5, 0) })
   var frame = Picture.black(120, height(120, 4))
   draw(edit frame, 0, 0, stations)
   expect frame.height == 162
@@ -106,7 +152,7 @@ test "the longest time and many projectors fit in any width" {
   frame = panel_of(
     each(120, 159, 160, 999),
     clock.max_ticks,
-    List.filled(each(1, 22, 99), Projector(timing, 1)),
+    List.filled(each(1, 22, 99), Projector(timing, 5, 1)),
   )
   expect frame.rgb.chunks(3).all(pixel => pixel != [0, 0, 0])
 }

@@ -63,7 +63,8 @@ pub fn plan(board: Storyboard) -> Plan fails Trouble {
     result.trays.size == board.first_projector(board.stacks.size)
       and every number, tray in result.trays {
         tray.slides.size <= board.tray_size and every now: Int {
-          projector_at(result.track, board.timing, number, tray.slides.size, now) is not none
+          projector_at(result.track, board.timing, board.tray_size, number, tray.slides.size, now)
+            is not none
         }
       }
   }

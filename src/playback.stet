@@ -13,12 +13,12 @@ pub spec fn level_played(
   now: Int,
 ) -> Int {
   range_list(board.first_projector(stack), board.first_projector(stack + 1))
-    .sum(number => level_from(board.timing, loading, track, number, picture, now))
+    .sum(number => level_from(board, loading, track, number, picture, now))
 }
 
 // The same, of one projector.
 pub spec fn level_from(
-  timing: Timing,
+  board: Storyboard,
   loading: [List<PictureId>],
   track: Track,
   number: Int,
@@ -26,7 +26,8 @@ pub spec fn level_from(
   now: Int,
 ) -> Int {
   slides = loading.get(number) else return 0
-  unit = projector_at(track, timing, number, slides.size, now + 1) else return 0
+  unit =
+    projector_at(track, board.timing, board.tray_size, number, slides.size, now + 1) else return 0
   if slides.get(unit.slot) == picture { unit.level() } else { 0 }
 }
 
@@ -35,11 +36,17 @@ pub spec fn level_from(
 pub spec fn projector_at(
   track: Track,
   timing: Timing,
+  tray_size: Size,
   number: Int,
   slide_count: Size,
   now: Int,
 ) -> Projector? {
-  played(Projector(timing, slide_count), orders_for(track.orders, number), -track.lead_in, now)
+  played(
+    Projector(timing, tray_size, slide_count),
+    orders_for(track.orders, number),
+    -track.lead_in,
+    now,
+  )
 }
 
 // The same, for a projector that was `unit` at `start`, and is given each of the orders at its

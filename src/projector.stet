@@ -19,10 +19,14 @@ pub data Timing {
 // How long after it starts to fade out a lamp is sure to be dark.
 pub fn Timing.time_to_dark(self, fade: Span) -> Span { max(fade, @afterglow) }
 
+// A tray is round, so it can go home to its first slot either way.
+pub type Way = forward | backward
+
 pub type Command =
-  | advance            // switch the lamp off, and move the tray on by one slot
+  | advance            // switch the lamp off, and move the tray on to its next slide
   | warm               // switch the lamp on, too low to be seen
   | fade(Level, Span)  // move the dimmer evenly to a level
+  | home(Way)          // switch the lamp off, and move the tray by one slot toward its first
 
 // Why a projector refused a command.
 pub type Fault = lamp_glowing | lamp_cold | tray_moving | tray_finished
@@ -46,9 +50,11 @@ fn Dimmer.level(self) -> Level {
 
 pub type Projector {
   pub readonly timing: Timing,
+  pub readonly tray_size: Size,
   pub readonly slide_count: Size,
   pub readonly slot: Size = 0,  // in the gate or on its way there, counted from 0
   pub readonly travel_left: Size = 0,
+  pub readonly way_home: Way? = none,      // from when the tray sets off for home until it's there
   pub readonly warmup_left: Size? = none,  // none while the lamp is off
   dimmer: Dimmer = Dimmer {},
   heat: Size = 0,  // a level times the ticks of afterglow, so that it drops by `full` in each tick
@@ -62,11 +68,12 @@ pub type Projector {
   claim @heat <= full * @timing.afterglow
 
 // Returns a projector with its lamp off and its first slide in the gate.
-pub fn Projector.new(timing: Timing, slide_count: Size) -> Projector {
-  Projector { timing, slide_count }
+pub fn Projector.new(timing: Timing, tray_size: Size, slide_count: Size) -> Projector {
+  Projector { timing, tray_size, slide_count }
 }
 
-pub fn Projector.is_moving(self) -> Bool { @travel_left > 0 }
+// A tray on its way home doesn't stop between slots.
+pub fn Projector.is_moving(self) -> Bool { @travel_left > 0 or @way_home is not none }
 
 pub fn Projector.is_warm(self) -> Bool { @warmup_left == 0 }
 
@@ -86,17 +93,29 @@ pub fn Projector.obey(edit self, command: Command) fails Fault {
   claim if fails { identical(self, old self) }
 
   // The slide in the gate only changes in the dark.
-  claim if @slot != old @slot { (old self).glow() == 0 and @slot == old @slot + 1 }
+  claim if @slot != old @slot { (old self).glow() == 0 }
 
-  if @is_moving() { fail :tray_moving }
+  // Only on its way home does a tray go backward, or to an empty slot.
+  claim if @slot != old @slot and command is not :home(_) {
+    @slot == old @slot + 1 and @slot < @slide_count
+  }
+
+  if @travel_left > 0 or (@way_home is some(way) and command != :home(way)) { fail :tray_moving }
   match command {
     :advance => {
-      if @glow() > 0 or @dimmer.to > 0 { fail :lamp_glowing }
+      if not @is_dark() { fail :lamp_glowing }
       if @slot + 1 >= @slide_count { fail :tray_finished }
-      @slot += 1
-      @travel_left = @timing.travel
-      @warmup_left = none
-      @dimmer = Dimmer {}
+      @move_to(@slot + 1)
+    }
+    :home(way) => {
+      if not @is_dark() { fail :lamp_glowing }
+      if @slot == 0 { fail :tray_finished }
+      @move_to(match way {
+        :backward => @slot - 1
+        :forward => if @slot + 1 == @tray_size { 0 } else { @slot + 1 }
+      })
+
+      @way_home = way
     }
     :warm => if @warmup_left is none { @warmup_left = @timing.warmup }
     :fade(to, length) => {
@@ -106,11 +125,24 @@ pub fn Projector.obey(edit self, command: Command) fails Fault {
   }
 }
 
+// Whether the lamp gives no light, and isn't about to.
+fn Projector.is_dark(self) -> Bool { @glow() == 0 and @dimmer.to == 0 }
+
+fn Projector.move_to(edit self, slot: Size) {
+  proved require @is_dark()
+
+  @slot = slot
+  @travel_left = @timing.travel
+  @warmup_left = none
+  @dimmer = Dimmer {}
+}
+
 // Lets one tick pass.
 pub fn Projector.tick(edit self) {
   claim @slot == old @slot
 
   if @travel_left > 0 { @travel_left -= 1 }
+  if @travel_left == 0 and @slot == 0 { @way_home = none }
   if @warmup_left is some(left) and left > 0 { @warmup_left = left - 1 }
   if @dimmer.left > 0 { @dimmer.left -= 1 }
   @heat = max(@heat - full, @dimmer.level() * @timing.afterglow)

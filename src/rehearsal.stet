@@ -33,7 +33,7 @@ pub spec fn is_right_at(
   now: Int,
 ) -> Bool {
   (every number, slides in loading {
-    projector_at(track, board.timing, number, slides.size, now + 1) is not none
+    projector_at(track, board.timing, board.tray_size, number, slides.size, now + 1) is not none
   }) and every stack in 0..board.stacks.size { is_stack_right(board, loading, track, stack, now) }
 }
 

@@ -3,6 +3,11 @@
 // It's the four bytes CUE1, the number of ticks by which it starts before 0:00, and then a series
 // of words. The number and the words are LEB128 varints. A word is 8 * operand + opcode, so a
 // command for one of the first 16 projectors is one byte.
+//
+// A track that loops begins with LOOP in place of CUE1. It has two more opcodes, which take trays
+// home, so its words are 10 * operand + opcode. Its waits add up to the time from one showing to
+// the next, and it ends with one. As soon as that's over, a player starts again from the first
+// word, with the length and the level as they were at first.
 import leb128
 import ./clock { Span }
 import ./projector { Command, Level, full }
@@ -14,14 +19,15 @@ pub data Order { at: Int, projector: Size, command: Command }
 pub data Track {
   lead_in: Span,        // how long before 0:00 it starts
   orders: List<Order>,  // in order of time
-  end: Int,             // its last tick
+  end: Int,             // its last tick, or the tick in which it starts again
+  loops: Bool = false,
 }
 
 pub spec fn Track.is_in_order(self) -> Bool {
   every later in 0..@orders.size {
     -@lead_in <= @orders[later].at
       and every earlier in 0..later { @orders[earlier].at <= @orders[later].at }
-  }
+  } and (not @loops or (-@lead_in < @end and every order in @orders { order.at < @end }))
 }
 
 // One projector's orders.
@@ -31,30 +37,40 @@ pub spec fn orders_for(orders: [Order], projector: Int) -> [Order] {
 
 // The opcodes count from 0, in this order.
 type Opcode =
-  | wait        // for this many ticks
-  | advance     // this projector
-  | warm        // this projector
-  | fade_up     // this projector to the current level, over the current length
-  | fade_out    // this projector, over the current length
-  | set_length  // in ticks. It's 1 at first
-  | set_level   // in thousandths. It's 1000 at first
-  | repeat      // operand / 256 words, copied one by one from operand % 256 + 1 words back
+  | wait           // for this many ticks
+  | advance        // this projector
+  | warm           // this projector
+  | fade_up        // this projector to the current level, over the current length
+  | fade_out       // this projector, over the current length
+  | set_length     // in ticks. It's 1 at first
+  | set_level      // in thousandths. It's 1000 at first
+  | repeat         // operand / 256 words, copied one by one from operand % 256 + 1 words back
+  | home_forward   // this projector by one slot, which may be empty. Slot 1 follows the last
+  | home_backward  // this projector by one slot
 
-const signature = "CUE1"
-const opcode_count = 8
+table Form | signature: Str | opcode_count: Size {
+  once     | "CUE1"         | 8
+  looping  | "LOOP"         | 10
+}
+
 const repeat_reach = 256
 const shortest_repeat = 4  // A shorter one may take more bytes than it saves.
 
-fn word_of(opcode: Opcode, operand: Size) -> Size { operand * opcode_count + Int(opcode) }
+fn Form.word_of(self, opcode: Opcode, operand: Size) -> Size {
+  require Int(opcode) < @opcode_count
 
-fn split_word(word: Size) -> (Opcode, Size) {
-  (Opcode.all[word % opcode_count], word / opcode_count)
+  operand * @opcode_count + Int(opcode)
+}
+
+fn Form.split_word(self, word: Size) -> (Opcode, Size) {
+  (Opcode.all[word % @opcode_count], word / @opcode_count)
 }
 
 pub fn encode(track: Track) -> List<u8> {
-  var bytes = copy signature.bytes
+  form: Form = if track.loops { :looping } else { :once }
+  var bytes = copy form.signature.bytes
   leb128.put(edit bytes, u64(track.lead_in))
-  for word in fold_repeats(to_words(track)) { leb128.put(edit bytes, u64(word)) }
+  for word in fold_repeats(form, to_words(form, track)) { leb128.put(edit bytes, u64(word)) }
   bytes
 }
 
@@ -62,38 +78,41 @@ pub fn encode(track: Track) -> List<u8> {
 pub fn decode(bytes: [u8]) -> Track? {
   claim if result is some(track) { track.is_in_order() }
 
-  body = try bytes.strip_prefix(signature)
+  form = try Form.all.first_where(each => bytes.starts_with(each.signature))
+  body = bytes[form.signature.size..]
   var at = 0, words = List<Size>()
   lead_in = try Span.of(try leb128.read(body, edit at))
   while at < body.size { words.push(try Size.of(try leb128.read(body, edit at))) }
-  from_words(lead_in, try unfold_repeats(words))
+  from_words(form, lead_in, try unfold_repeats(form, words))
 }
 
-fn to_words(track: Track) -> List<Size> {
+fn to_words(form: Form, track: Track) -> List<Size> {
   var words = List<Size>(), now = -track.lead_in
   var level: Level = full, length: Span = 1
   for order in track.orders {
-    if order.at != now { words.push(word_of(:wait, order.at - now)) }
+    if order.at != now { words.push(form.word_of(:wait, order.at - now)) }
     now = order.at
 
     opcode: Opcode = match order.command {
       :advance => :advance
       :warm => :warm
+      :home(:forward) => :home_forward
+      :home(:backward) => :home_backward
       :fade(to, span) => {
-        if replace(edit length, span) != span { words.push(word_of(:set_length, span)) }
-        if to > 0 and replace(edit level, to) != to { words.push(word_of(:set_level, to)) }
+        if replace(edit length, span) != span { words.push(form.word_of(:set_length, span)) }
+        if to > 0 and replace(edit level, to) != to { words.push(form.word_of(:set_level, to)) }
         if to > 0 { :fade_up } else { :fade_out }
       }
     }
 
-    words.push(word_of(opcode, order.projector))
+    words.push(form.word_of(opcode, order.projector))
   }
 
-  if track.end != now { words.push(word_of(:wait, track.end - now)) }
+  if track.end != now { words.push(form.word_of(:wait, track.end - now)) }
   words
 }
 
-fn from_words(lead_in: Span, words: [Size]) -> Track? {
+fn from_words(form: Form, lead_in: Span, words: [Size]) -> Track? {
   claim if result is some(track) { track.is_in_order() }
 
   var orders = List<Order>(), now = -lead_in
@@ -104,12 +123,14 @@ fn from_words(lead_in: Span, words: [Size]) -> Track? {
       every earlier in 0..later { orders[earlier].at <= orders[later].at }
     }
 
-    (opcode, operand) = split_word(word)
+    (opcode, operand) = form.split_word(word)
     order = Order { at: now, projector: operand, command: :advance }
     match opcode {
       :wait => now = try now.checked_add(operand)
       :advance => orders.push(order)
       :warm => orders.push(Order { ..order, command: :warm })
+      :home_forward => orders.push(Order { ..order, command: :home(:forward) })
+      :home_backward => orders.push(Order { ..order, command: :home(:backward) })
       :fade_up => orders.push(Order { ..order, command: :fade(level, length) })
       :fade_out => orders.push(Order { ..order, command: :fade(0, length) })
       :set_length => length = try Span.of(operand)
@@ -118,12 +139,14 @@ fn from_words(lead_in: Span, words: [Size]) -> Track? {
     }
   }
 
-  Track { lead_in, orders, end: now }
+  loops = form == :looping
+  if loops and now == (orders.last()?.at else -lead_in) { return none }
+  Track { lead_in, orders, end: now, loops }
 }
 
 // Replaces runs of words that have just been seen. A repeat may reach into its own output, so one
 // word stands for all but the first round of an animation.
-fn fold_repeats(words: [Size]) -> List<Size> {
+fn fold_repeats(form: Form, words: [Size]) -> List<Size> {
   var folded = List<Size>(), at = 0
   while at < words.size {
     var best_count = 0, best_distance = 0
@@ -137,7 +160,7 @@ fn fold_repeats(words: [Size]) -> List<Size> {
     }
 
     if best_count >= shortest_repeat {
-      folded.push(word_of(:repeat, best_count * repeat_reach + best_distance - 1))
+      folded.push(form.word_of(:repeat, best_count * repeat_reach + best_distance - 1))
       at += best_count
     } else {
       folded.push(words[at])
@@ -148,10 +171,10 @@ fn fold_repeats(words: [Size]) -> List<Size> {
   folded
 }
 
-fn unfold_repeats(folded: [Size]) -> List<Size>? {
+fn unfold_repeats(form: Form, folded: [Size]) -> List<Size>? {
   var words = List<Size>()
   for word in folded {
-    if split_word(word) is (:repeat, operand) {
+    if form.split_word(word) is (:repeat, operand) {
       distance = operand % repeat_reach + 1
       if distance > words.size { return none }
       for _ in 0..operand / repeat_reach { words.push(words[words.size - distance]) }

@@ -19,17 +19,32 @@ test "the format, worked by hand" {
   expect encode(track) == concat(["CUE1", [3], words])
 }
 
+test "the format of a loop, worked by hand" {
+  track = Track {
+    lead_in: 3,
+    orders: [
+      Order { at: -3, projector: 1, command: :warm },
+      Order { at: 2, projector: 1, command: :home(:backward) },
+      Order { at: 2, projector: 2, command: :home(:forward) },
+    ],
+    end: 9,
+    loops: true,
+  }
+
+  expect encode(track) == concat(["LOOP", [3], [12, 50, 19, 28, 70]])
+}
+
 test "a repeat can reach into its own output" {
   repeat = (5 * 256 + 1) * 8 + 7
-  expect fold_repeats([8, 3, 8, 3, 8, 3, 8, 4]) == [8, 3, repeat, 4]
-  expect unfold_repeats([8, 3, repeat, 4]) == [8, 3, 8, 3, 8, 3, 8, 4]
+  expect fold_repeats(:once, [8, 3, 8, 3, 8, 3, 8, 4]) == [8, 3, repeat, 4]
+  expect unfold_repeats(:once, [8, 3, repeat, 4]) == [8, 3, 8, 3, 8, 3, 8, 4]
 }
 
 test "a repeat reaches 256 words back, and no further" {
   size = each(255, 256, 257)
   words = List.filled_by(2 * size, index => Size(index % size * 8))
-  expect fold_repeats(words).size == if size <= 256 { size + 1 } else { 2 * size }
-  expect unfold_repeats(fold_repeats(words)) == words
+  expect fold_repeats(:once, words).size == if size <= 256 { size + 1 } else { 2 * size }
+  expect unfold_repeats(:once, fold_repeats(:once, words)) == words
 }
 
 type Rounds = Int where 1 <= it <= 4
@@ -39,6 +54,7 @@ test "a track reads back as it was written" (
   steps: List<(u16, u8, Command)>,
   rounds: Rounds,
   rest: u8,
+  is_loop: Bool,
 ) {
   var orders = List<Order>(), at = -lead_in
   for _ in 0..rounds {
@@ -48,7 +64,9 @@ test "a track reads back as it was written" (
     }
   }
 
-  track = Track { lead_in, orders, end: at + rest }
+  // Only a loop has moves home, and it ends with a wait.
+  loops = is_loop or orders.any(order => order.command is :home(_))
+  track = Track { lead_in, orders, end: at + rest + Int(loops), loops }
   expect decode(encode(track)) == track
 }
 
@@ -58,6 +76,8 @@ test "what isn't a cue track is refused" {
   expect decode(concat(["CUE1", [1, 0x80]])) is none        // half a word
   expect decode(concat(["CUE1", [1, 0x05]])) is none        // a fade of no length
   expect decode(concat(["CUE1", [1, 0x87, 0x40]])) is none  // nothing to repeat
+  expect decode(concat(["LOOP", [1]])) is none              // a loop that takes no time
+  expect decode(concat(["LOOP", [1, 10, 2]])) is none       // an order after the last wait
 }
 
 test "uneven dissolves take under five bytes a second" {

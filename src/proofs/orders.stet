@@ -134,7 +134,8 @@ proof fn whole_plan_plays(planned: Plan, stacks: [StackPlan], board: Storyboard)
   claim planned.trays.size == board.first_projector(board.stacks.size)
   claim every number, tray in planned.trays {
     tray.slides.size <= board.tray_size and every now: Int {
-      projector_at(planned.track, board.timing, number, tray.slides.size, now) is not none
+      projector_at(planned.track, board.timing, board.tray_size, number, tray.slides.size, now)
+        is not none
     }
   }
 
@@ -142,7 +143,8 @@ proof fn whole_plan_plays(planned: Plan, stacks: [StackPlan], board: Storyboard)
   prove every tray in planned.trays { tray.capacity == board.tray_size }
   prove every number, tray in planned.trays {
     every now: Int {
-      projector_at(planned.track, board.timing, number, tray.slides.size, now) is not none
+      projector_at(planned.track, board.timing, board.tray_size, number, tray.slides.size, now)
+        is not none
     }
   } by {
     sorting_keeps_turns(
@@ -151,6 +153,8 @@ proof fn whole_plan_plays(planned: Plan, stacks: [StackPlan], board: Storyboard)
       number,
       board.timing,
     )
-    pacing.none_is_refused(planned.track, board.timing, number, tray.slides.size, now)
+    pacing.none_is_refused(
+      planned.track, board.timing, board.tray_size, number, tray.slides.size, now,
+    )
   }
 }
