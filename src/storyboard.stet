@@ -33,8 +33,11 @@ pub data Storyboard {
   stacks: List<Stack> = [],
   pictures: List<Text> = [],  // file names
   cues: List<Cue> = [],       // in order of time, and then of line
-  end: Size = 0,              // the last tick of the show
+  end: Size = 0,              // the last tick of the show, or the next showing's 0:00
+  loop_line: Size? = none,    // the line that has the show repeat
 }
+
+pub fn Storyboard.loops(self) -> Bool { @loop_line is not none }
 
 // The bank's projectors are numbered stack by stack from 0.
 pub spec fn Storyboard.first_projector(self, stack: Int) -> Int {
@@ -212,6 +215,7 @@ fn Reader.read_cue(edit self, words: [Str]) {
 
   match words[1..] {
     ["end"] => @end_show(at)
+    ["loop"] => @loop_show(at)
     [stack, "cut", scene] => @add_cue(stack, at, 1, 1, scene)
     [stack, "dissolve", span, scene] => {
       fade = @read_span(span)
@@ -236,6 +240,18 @@ fn Reader.end_show(edit self, at: Time) {
 
   @board.end = at
   @has_ended = true
+}
+
+fn Reader.loop_show(edit self, at: Time) {
+  @end_show(at)
+  for index, stack in @board.stacks {
+    last = @board.cues.last_where(cue => cue.stack == index) else continue
+    if not last.scene.is_empty() {
+      fail @mistake("the show can't loop, since the last scene on {stack.name} isn't black")
+    }
+  }
+
+  @board.loop_line = @line
 }
 
 fn Reader.add_animation(edit self, stack: Str, at: Time, step: Span, count: Str, scenes: [Str]) {

@@ -52,6 +52,25 @@ test "a show may end as its last cue finishes, and not a tick sooner" {
   expect mistake_in("stack s 1\n1 s dissolve 2 a\n2.99 end").starts_with("line 3: the show ends")
 }
 
+test "a loop stands in place of the end, under the same rules" {
+  start = "stack s 1\nstack unused 1\n0 s cut a\n1 s dissolve 2 black\n"
+  expect parse(start + "3 loop") == Storyboard { ..parse(start + "3 end"), loop_line: 5 }
+  expect not parse(start + each("3 end", "")).loops()
+  expect mistake_in(start + "2.99 loop")
+    == "line 5: the show ends before the cue on line 4 has finished"
+  expect mistake_in(start + each("3 loop\n4 loop", "3 end\n4 loop", "3 loop\n4 s cut a"))
+    == "line 6: the show has already ended"
+  expect mistake_in("stack s 1\n5 loop") == "line 2: the storyboard has no cues"
+}
+
+test "a loop names the first stack declared that doesn't end in black" {
+  start = "stack s 1\nstack t 1\nstack u 1\n0 u cut a\n0 s cut a\n1 s cut black\n"
+  expect mistake_in(start + "2 t animate 1 x2 black a@1%\n9 loop")
+    == "line 8: the show can't loop, since the last scene on t isn't black"
+  expect mistake_in(start + "2 t animate 1 x2 a black\n9 loop")
+    == "line 8: the show can't loop, since the last scene on u isn't black"
+}
+
 test "an animation may run to the clock's last tick, and no further" {
   expect parse("stack s 2\n99:59:59.59 s animate 0.1 x2 a b").cues.size == 4
   expect mistake_in("stack s 2\n99:59:59.60 s animate 0.1 x2 a b")
