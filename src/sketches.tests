@@ -2,6 +2,8 @@
 // back and projectors are often only just in time.
 import random
 import ./clock
+import ./planner
+import ./storyboard { Storyboard, TraySize }
 
 pub type Ticks = Int where 1 <= it <= 6
 pub type Gap = Int where -2 <= it <= 12
@@ -146,4 +148,23 @@ pub fn Sketch.storyboard_text(self) -> Text {
   }
 
   text
+}
+
+// Returns the sketch with each stack going to black at the end, and without the lines that don't
+// fit in trays of this size.
+pub fn Sketch.fitted_for_loop(self, slots: TraySize) -> Sketch {
+  var sketch = self
+  for stack, projectors in @stacks {
+    sketch.lines.push(Line { stack: u8(stack), gap: 0, action: :dissolve(projectors, :black) })
+  }
+
+  loop {
+    board = Storyboard { ..storyboard.parse(sketch.storyboard_text()), tray_size: slots }
+    _ = planner.plan(board) catch trouble {
+      _ = sketch.lines.remove(trouble.cue.line - sketch.first_cue_line())
+      continue
+    }
+
+    return sketch
+  }
 }
