@@ -17,6 +17,7 @@ pub type Bank {
   pub readonly timing: Timing,
   pub readonly tray_size: Size,
   pub readonly track: Track,
+  track_time: Int,  // the same as next_tick, until a loop starts again
   next_order: Size = 0,
 }
 
@@ -24,8 +25,9 @@ pub type Bank {
 pub spec fn Bank.is_on_track(self) -> Bool {
   @track.is_in_order()
     and -@track.lead_in <= @next_tick
+    and @track_time == @track.time_at(@next_tick)
     and @next_order <= @track.orders.size
-    and every index, order in @track.orders { (index < @next_order) == (order.at < @next_tick) }
+    and every index, order in @track.orders { (index < @next_order) == (order.at < @track_time) }
     and every number, station in @stations {
       projector_at(@track, @timing, @tray_size, number, station.slides.size, @next_tick)
         == station.projector
@@ -101,6 +103,7 @@ pub fn Bank.new(board: Storyboard, loading: [List<PictureId>], take track: Track
     timing: board.timing,
     tray_size: board.tray_size,
     track,
+    track_time: -track.lead_in,
   }
 }
 
@@ -139,45 +142,50 @@ inline fn Bank.run_tick(edit self) fails Refusal {
   claim @has_equipment_of(old self)
 
   prove every number, station in @stations {
-    obeying(station.projector, orders_for(@track.orders[..@next_order], number), @next_tick)
+    obeying(station.projector, orders_for(@track.orders[..@next_order], number), @track_time)
       == station.projector
   } by {
     playback.other_ticks_are_ignored(
       station.projector,
       [],
       orders_for(@track.orders[..@next_order], number),
-      @next_tick,
+      @track_time,
     )
   }
 
-  while @track.orders.get(@next_order) is some(order) and order.at == @next_tick {
+  while @track.orders.get(@next_order) is some(order) and order.at == @track_time {
     invariant every number, station in @stations {
       obeying(
         old @stations[number].projector,
         orders_for(@track.orders[..@next_order], number),
-        @next_tick,
+        @track_time,
       ) == station.projector
     }
 
     @stations[order.projector].projector.obey(order.command) catch fault {
-      fail Refusal { at: order.at, projector: order.projector, fault }
+      fail Refusal { at: @next_tick, projector: order.projector, fault }
     }
 
     @next_order += 1
   }
 
   prove every number, station in @stations {
-    obeying(old @stations[number].projector, orders_for(@track.orders, number), @next_tick)
+    obeying(old @stations[number].projector, orders_for(@track.orders, number), @track_time)
       == station.projector
   } by {
     playback.other_ticks_are_ignored(
       old @stations[number].projector,
       orders_for(@track.orders[..@next_order], number),
       orders_for(@track.orders[@next_order..], number),
-      @next_tick,
+      @track_time,
     )
   }
 
   for edit station in @stations { station.projector.tick() }
   @next_tick += 1
+  @track_time += 1
+  if @track.loops and @track_time == @track.end {
+    @track_time = -@track.lead_in
+    @next_order = 0
+  }
 }

@@ -40,7 +40,7 @@ pub proof fn none_is_refused(
       timing,
       tray_size,
       slide_count,
-      -track.lead_in,
+      track,
       now,
       orders.find_where(order => order.at >= now) else orders.size,
     )
@@ -59,26 +59,26 @@ proof fn all_are_obeyed(
   timing: Timing,
   tray_size: Size,
   slide_count: Size,
-  start: Int,
+  track: Track,
   now: Int,
   count: Int,
 ) {
   require is_paced(orders, timing), slot_after(orders) < max(slide_count, 1)
-  require start <= now, every order in orders { start <= order.at }
+  require -track.lead_in <= now, every order in orders { -track.lead_in <= order.at }
   require 0 <= count <= orders.size,
     every index, order in orders { (index < count) == (order.at < now) }
-  decreases now - start
+  decreases now + track.lead_in
 
-  claim played(Projector(timing, tray_size, slide_count), orders, start, now) is some(unit)
+  claim played(Projector(timing, tray_size, slide_count), orders, track, now) is some(unit)
     and unit.timing == timing
     and unit.tray_size == tray_size
     and unit.slide_count == slide_count
     and has_obeyed(unit, orders[..count], now)
 
-  if now > start {
+  if now > -track.lead_in {
     is_due = count > 0 and orders[count - 1].at == now - 1
-    all_are_obeyed(orders, timing, tray_size, slide_count, start, now - 1, count - Int(is_due))
-    if played(Projector(timing, tray_size, slide_count), orders, start, now - 1) is some(before) {
+    all_are_obeyed(orders, timing, tray_size, slide_count, track, now - 1, count - Int(is_due))
+    if played(Projector(timing, tray_size, slide_count), orders, track, now - 1) is some(before) {
       if is_due {
         order = orders[count - 1]
         playback.other_ticks_are_ignored(before, [], orders[..count - 1], now - 1)

@@ -41,22 +41,17 @@ pub spec fn projector_at(
   slide_count: Size,
   now: Int,
 ) -> Projector? {
-  played(
-    Projector(timing, tray_size, slide_count),
-    orders_for(track.orders, number),
-    -track.lead_in,
-    now,
-  )
+  played(Projector(timing, tray_size, slide_count), orders_for(track.orders, number), track, now)
 }
 
-// The same, for a projector that was `unit` at `start`, and is given each of the orders at its
-// time.
-pub spec fn played(unit: Projector, orders: [Order], start: Int, now: Int) -> Projector? {
-  decreases max(now - start, 0)
+// The same, for a projector that was `unit` as the track began, and is given each of the orders
+// whenever the track is at its time.
+pub spec fn played(unit: Projector, orders: [Order], track: Track, now: Int) -> Projector? {
+  decreases max(now + track.lead_in, 0)
 
-  if now <= start { return unit }
-  before = try played(unit, orders, start, now - 1)
-  (try obeying(before, orders, now - 1)).after_tick()
+  if now <= -track.lead_in { return unit }
+  before = try played(unit, orders, track, now - 1)
+  (try obeying(before, orders, track.time_at(now - 1))).after_tick()
 }
 
 // Gives a projector those of the orders that are for the tick `now`.

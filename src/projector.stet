@@ -88,6 +88,15 @@ pub fn Projector.glow(self) -> Level {
   max(@level(), @heat.ceil_div(lingering_share * @timing.afterglow))
 }
 
+// Whether it's at its first slot and free to move, with nothing under way. Its lamp may be warm.
+pub fn Projector.is_at_rest(self) -> Bool {
+  @slot == 0
+    and not @is_moving()
+    and @is_dark()
+    and @dimmer.left == 0
+    and @warmup_left is none | some(0)
+}
+
 // Starts on a command. One that can't be obeyed safely is refused, and never put off until later.
 pub fn Projector.obey(edit self, command: Command) fails Fault {
   claim if fails { identical(self, old self) }

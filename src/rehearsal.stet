@@ -20,8 +20,17 @@ pub type Show {
   claim @track.is_in_order()
 
   // Every tick is right, from the track's first to the last of the show or the track.
-  claim every now in -@track.lead_in..=max(@board.end, @track.end) {
-    is_right_at(@board, @loading, @track, now)
+  claim if not @board.loops() {
+    not @track.loops and every now in -@track.lead_in..=max(@board.end, @track.end) {
+      is_right_at(@board, @loading, @track, now)
+    }
+  }
+
+  // A loop's first showing is right in every tick, and the next begins at the storyboard's time.
+  claim if @board.loops() {
+    @track.loops
+      and @track.period() == @board.end
+      and every now in -@track.lead_in..@board.end { is_right_at(@board, @loading, @track, now) }
   }
 
 // Whether, once the tick `now` is over, no order has been refused, and each stack shows every
@@ -69,7 +78,12 @@ pub fn Show.bank(self) -> Bank {
   Bank(@board, @loading, @track)
 }
 
-pub type Flaw = unreadable_track | refused(Refusal) | wrong_light(at: Int, stack: Size)
+pub type Flaw =
+  | unreadable_track
+  | wrong_repeat  // the track doesn't start again when the storyboard does
+  | refused(Refusal)
+  | wrong_light(at: Int, stack: Size)
+  | not_at_rest  // a projector isn't ready when the track starts again
 
 pub fn rehearse(
   take board: Storyboard,
@@ -87,9 +101,16 @@ pub fn rehearse(
   }
 
   decoded = track.decode(track_bytes) else fail :unreadable_track
+  if decoded.loops != board.loops()
+      or (decoded.loops and decoded.end != board.end - decoded.lead_in) {
+    fail :wrong_repeat
+  }
+
+  // One showing of a loop is enough, if it leaves every projector at rest.
+  last_tick = if decoded.loops { board.end - 1 } else { max(board.end, decoded.end) }
   var bank = Bank(board, loading, decoded)
   var intents = List.filled(board.stacks.size, Intent {}), next_cue = 0
-  for now in -decoded.lead_in..=max(board.end, decoded.end) {
+  for now in -decoded.lead_in..=last_tick {
     invariant bank.is_on_track()
       and bank.next_tick == now
       and is_bank_of(bank, board, loading, decoded)
@@ -97,6 +118,11 @@ pub fn rehearse(
       and are_following(intents, board, next_cue, now)
     invariant every earlier in -decoded.lead_in..now {
       is_right_at(board, loading, decoded, earlier)
+    }
+
+    is_restart = decoded.loops and now == decoded.end
+    if is_restart and not bank.stations.all(station => station.projector.is_at_rest()) {
+      fail :not_at_rest
     }
 
     while board.cues.get(next_cue) is some(cue) and cue.at == now {

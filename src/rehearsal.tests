@@ -1,3 +1,5 @@
+import ./clock
+import ./homing
 import ./planner { Plan, Trouble }
 import ./sketches { Drawn, Name, Sketch }
 import ./storyboard
@@ -82,6 +84,55 @@ test "bytes that aren't a track are caught" {
   expect rehearse(storyboard.parse(text), [[0, 2], [1]], []) fails :unreadable_track
 }
 
+// Its last order sends the first tray home at 0:08.40, and the track starts again at 0:09.60.
+const loop_text = "{text}\n8 s cut black\n9.90 loop"
+
+fn good_loop() -> Track {
+  board = storyboard.parse(loop_text)
+  homing.looping_track(board, planner.plan(board))
+}
+
+fn try_loop(cues: Track) {
+  _ = rehearse(storyboard.parse(loop_text), [[0, 2], [1]], track.encode(cues))
+}
+
+test "the planner's loop passes" { try_loop(good_loop()) }
+
+test "a track that doesn't repeat as the storyboard says is caught" {
+  expect try_out(good_loop()) fails :wrong_repeat
+  expect try_loop(good_track()) fails :wrong_repeat
+  expect try_loop(Track { ..good_loop(), end: each(959, 961) }) fails :wrong_repeat
+}
+
+test "a tray that sets off for home a tick too soon or too late is caught" {
+  var cues = good_loop()
+  edit last = cues.orders[cues.orders.size - 1]
+  last.at = each(839, 841)
+  flaw: Flaw = if last.at == 839 {
+    :refused(Refusal { at: 839, projector: 0, fault: :lamp_glowing })
+  } else {
+    :not_at_rest
+  }
+
+  expect try_loop(cues) fails Flaw(found) and found == flaw
+}
+
+test "a tray that stays away, or doesn't get all the way home, is caught" {
+  var cues = good_loop()
+  last = cues.orders.pop() else panic("there are orders")
+  if each(true, false) {
+    cues.orders.push(track.Order { ..last, command: :home(:forward) })
+  }
+
+  expect try_loop(cues) fails :not_at_rest
+}
+
+test "a lamp that still glows as the track starts again is caught" {
+  board = storyboard.parse("stack s 1\n0 s cut a\n1 s cut black\n1.69 loop")
+  cues = Track { ..planner.plan(board).track, end: 139, loops: true }
+  expect rehearse(board, [[0]], track.encode(cues)) fails :not_at_rest
+}
+
 // Rehearses as much of a sketch as the planner can fit.
 fn show_of(edit sketch: Sketch) -> Show? {
   while not sketch.lines.is_empty() {
@@ -121,6 +172,47 @@ test "whatever is planned lands on cue, and no tray moves in the light" (drawn: 
         })
 
         expect holders.sum(station => station.projector.level()) == 10 * step.scene.percent_of(name)
+      }
+    }
+  }
+}
+
+// The picture that a projector throws, and how brightly.
+fn beam_from(station: Station) -> (PictureId?, Int) {
+  glow = station.projector.glow()
+  (if glow > 0 { station.picture() } else { none }, glow)
+}
+
+type Slots = Int where 1 <= it <= 7
+type Slack = Int where 0 <= it <= 2
+
+test "every showing has the light of the show with `end`, and no tray moves in it" (
+  drawn: Drawn,
+  slots: Slots,
+  slack: Slack,
+) {
+  start = "tray {slots}\n{drawn.sketch().fitted_for_loop(slots).storyboard_text()}"
+  open = storyboard.parse(start)
+  period = homing.soonest_loop(open, planner.plan(open)) + slack
+
+  ending = storyboard.parse("{start}{clock.format(period)} end")
+  plan = planner.plan(ending)
+  once = rehearse(ending, plan.loading(), track.encode(plan.track))
+
+  board = storyboard.parse("{start}{clock.format(period)} loop")
+  bytes = track.encode(homing.looping_track(board, planner.plan(board)))
+  var bank = rehearse(board, plan.loading(), bytes).bank()
+  for showing in 0..3 {
+    var expected = once.bank()
+    for now in 0..period {
+      before = bank.stations
+      bank.run_through(showing * period + now)
+      expected.run_through(now)
+      expect bank.stations.map(beam_from) == expected.stations.map(beam_from)
+      for index, station in bank.stations {
+        has_moved = station.projector.slot != before[index].projector.slot
+        if has_moved { expect before[index].projector.glow() == 0 }
+        if has_moved or station.projector.is_moving() { expect station.projector.glow() == 0 }
       }
     }
   }

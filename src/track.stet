@@ -30,6 +30,16 @@ pub spec fn Track.is_in_order(self) -> Bool {
   } and (not @loops or (-@lead_in < @end and every order in @orders { order.at < @end }))
 }
 
+// The time that the track is at in the tick `now`. A loop goes through its times again and again.
+pub spec fn Track.time_at(self, now: Int) -> Int {
+  decreases max(now - @end + 1, 0)
+
+  if @loops and now >= @end and @period() > 0 { @time_at(now - @period()) } else { now }
+}
+
+// The time from one showing of a loop to the next.
+pub spec fn Track.period(self) -> Int { @lead_in + @end }
+
 // One projector's orders.
 pub spec fn orders_for(orders: [Order], projector: Int) -> [Order] {
   orders.filter(order => order.projector == projector)
