@@ -4,6 +4,7 @@ import cores
 import io
 import system
 import ./clock { Span, Time }
+import ./homing
 import ./mount
 import ./out_folder { Frames }
 import ./picture { Picture }
@@ -81,34 +82,55 @@ fn read_slides(board: Storyboard, folder: Path, out: Path) -> List<Picture> fail
   })
 }
 
-fn schedule(take board: Storyboard) -> Show fails Stop {
+// A show that fits, and for a loop, the soonest time at which it could have started again.
+data Schedule { show: Show, soonest_loop: Size? }
+
+fn schedule(take board: Storyboard) -> Schedule fails Stop {
   proved require board.is_well_formed()
 
   claim if succeeds {
-    result.board == board and every slides in result.loading { slides.size <= board.tray_size }
+    result.show.board == board
+      and every slides in result.show.loading { slides.size <= board.tray_size }
   }
 
   claim if succeeds {
-    every cue in board.cues { result.shows(cue) }
+    every cue in board.cues { result.show.shows(cue) }
   }
 
-  plan = planner.plan(board) catch trouble { fail :does_not_fit(trouble.describe(board)) }
+  var plan = planner.plan(board) catch trouble { fail :does_not_fit(trouble.describe(board)) }
+  var soonest_loop: Size? = none
+  if board.loops() {
+    plan.track = homing.looping_track(board, plan) catch late {
+      fail :does_not_fit(late.describe(board))
+    }
+
+    soonest_loop = homing.soonest_loop(board, plan)
+  }
+
   show = rehearsal.rehearse(board, plan.loading(), track.encode(plan.track)) catch flaw {
     panic("the planner's own track failed its rehearsal: {flaw}")
   }
 
   proof rehearsal.every_cue_is_shown(show)
-  show
+  Schedule { show, soonest_loop }
 }
 
-fn summary(show: Show, frames: Frames) -> Text {
+fn summary(show: Show, frames: Frames, soonest_loop: Size?) -> Text {
   cues = show.board.cues.size.with_noun("cue", "cues")
   slides = show.loading.sum(tray => tray.size).with_noun("slide", "slides")
   trays = show.loading.count(tray => not tray.is_empty()).with_noun("tray", "trays")
   rate = F64(show.track_bytes.size * clock.ticks_per_second) / F64(show.board.end)
-  "{cues} in {clock.format(show.board.end)}, with {slides} in {trays}\n"
+  var text = "{cues} in {clock.format(show.board.end)}, with {slides} in {trays}\n"
     + "cue track: {show.track_bytes.size} bytes, {rate.to_fixed(1)} a second\n"
     + "preview: {frames.count.with_noun("frame", "frames")}\n"
+
+  if soonest_loop is some(soonest) {
+    text.add(
+      "loop: every {clock.format(show.board.end)}, and no sooner than {clock.format(soonest)}\n"
+    )
+  }
+
+  text
 }
 
 // Nothing is written until the show has been rehearsed and every picture has been read.
@@ -116,10 +138,10 @@ fn run(options: Options) fails Stop {
   out = options.out.path()
   board = read_storyboard(options.storyboard.path(), out)
   frames = options.frames(board.end)
-  show = schedule(board)
+  Schedule { show, soonest_loop } = schedule(board)
   slides = read_slides(show.board, options.pictures.path(), out)
   out_folder.write(out, show, slides, frames) catch e { fail :write_failed("{e}") }
-  io.write_stdout(summary(show, frames)) catch e {
+  io.write_stdout(summary(show, frames, soonest_loop)) catch e {
     fail :write_failed("the show is written, but its summary isn't: {e}")
   }
 }

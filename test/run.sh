@@ -20,6 +20,22 @@ test "$code" -eq 1
 grep -q "^slideshow: line 25: the cue at 0:16.90 doesn't fit on sails" message
 test ! -e other
 
+# The demo can loop, but not as soon as it ends.
+sed 's/^0:38 *end/0:38 loop/' "$demo/mill-valley.txt" > hasty.txt
+code=0
+"$PROGRAM" hasty.txt "$demo/pictures" other 2> message || code=$?
+test "$code" -eq 1
+diff - message <<END
+slideshow: line 38: the loop at 0:38.00 doesn't fit on east: projector 5 can't start again until 0:38.75
+END
+test ! -e other
+
+sed 's/^0:38 *end/0:45 loop/' "$demo/mill-valley.txt" > loop.txt
+"$PROGRAM" loop.txt "$demo/pictures" looped --no-frames > printed
+test "$(tail -n 1 printed)" = 'loop: every 0:45.00, and no sooner than 0:38.75'
+test "$(sed -n 2p looped/loading.txt)" = 'The show repeats every 0:45.00. Use trays of exactly 80 slots.'
+sed 2d looped/loading.txt | cmp - out/loading.txt
+
 # The summary goes to a full disk.
 code=0
 "$PROGRAM" "$demo/mill-valley.txt" "$demo/pictures" out --no-frames > /dev/full 2> message || code=$?
