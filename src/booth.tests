@@ -8,10 +8,16 @@ pub data Unit { stack: Text, slides: List<Text>, projector: Projector }
 
 pub fn Unit.picture(self) -> Text? { @slides.get(@projector.slot) }
 
-// Fills the trays as the lists say.
-pub fn load(lists: Str, timing: Timing, tray_size: Size) -> List<Unit> {
+// Fills the trays as the lists say. `period` is the time from one showing of a loop to the next.
+pub fn load(lists: Str, timing: Timing, tray_size: Size, period: Size? = none) -> List<Unit> {
   paragraphs = lists.split_text("\n\n").list()
-  expect paragraphs[0] == "Set every tray to slot 1 before the track starts."
+  var heading = "Set every tray to slot 1 before the track starts."
+  if period is some(ticks) {
+    heading.add("\nThe show repeats every {clock.format(ticks)}. Use trays of exactly {tray_size} ")
+    heading.add(if tray_size == 1 { "slot." } else { "slots." })
+  }
+
+  expect paragraphs[0] == heading
 
   var units = List<Unit>()
   for paragraph in paragraphs[1..] {
@@ -36,18 +42,17 @@ pub fn load(lists: Str, timing: Timing, tray_size: Size) -> List<Unit> {
 }
 
 // Returns the track's lead-in and then its words, with their repeats written out.
-fn numbers_in(track: [u8]) -> List<Int> {
-  expect track.starts_with("CUE1")
-
+fn numbers_in(body: [u8], opcodes: Int) -> List<Int> {
   var numbers = List<Int>(), number = 0, shift = 0
-  for byte in track[4..] {
+  for byte in body {
     number += Int(byte % 128) << shift
     shift += 7
     if byte >= 128 { continue }
-    if numbers.is_empty() or number % 8 != 7 {
+    if numbers.is_empty() or number % opcodes != 7 {
       numbers.push(number)
     } else {
-      for _ in 0..number / 8 / 256 { numbers.push(numbers[numbers.size - 1 - number / 8 % 256]) }
+      operand = number / opcodes
+      for _ in 0..operand / 256 { numbers.push(numbers[numbers.size - 1 - operand % 256]) }
     }
 
     (number, shift) = (0, 0)
@@ -57,27 +62,36 @@ fn numbers_in(track: [u8]) -> List<Int> {
   numbers
 }
 
-// Plays a track to its end, and calls `watch` after each tick. Returns the last tick.
-pub fn play(track: [u8], edit units: [Unit], watch: fn(Int, [Unit])) -> Int {
-  numbers = numbers_in(track)
-  var now = -numbers[0], level: Level = 1000, length: Span = 1
-  for word in numbers[1..] {
-    operand = word / 8
-    var command: Command? = none
-    match word % 8 {
-      0 => for _ in 0..operand { pass_tick(edit now, edit units, watch) }
-      1 => command = :advance
-      2 => command = :warm
-      3 => command = :fade(level, length)
-      4 => command = :fade(0, length)
-      5 => length = operand
-      else => level = operand
-    }
+// Plays a track to its end, or a loop for some showings, and calls `watch` after each tick. Returns
+// the last tick.
+pub fn play(track: [u8], edit units: [Unit], watch: fn(Int, [Unit]), showings: Int? = none) -> Int {
+  expect track.starts_with(if showings is none { "CUE1" } else { "LOOP" })
 
-    if command is some(given) { expect units[operand].projector.obey(given) succeeds }
+  opcodes = if showings is none { 8 } else { 10 }
+  numbers = numbers_in(track[4..], opcodes)
+  var now = -numbers[0]
+  for _ in 0..(showings else 1) {
+    var level: Level = 1000, length: Span = 1
+    for word in numbers[1..] {
+      operand = word / opcodes
+      var command: Command? = none
+      match word % opcodes {
+        0 => for _ in 0..operand { pass_tick(edit now, edit units, watch) }
+        1 => command = :advance
+        2 => command = :warm
+        3 => command = :fade(level, length)
+        4 => command = :fade(0, length)
+        5 => length = operand
+        6 => level = operand
+        8 => command = :home(:forward)
+        else => command = :home(:backward)
+      }
+
+      if command is some(given) { expect units[operand].projector.obey(given) succeeds }
+    }
   }
 
-  pass_tick(edit now, edit units, watch)
+  if showings is none { pass_tick(edit now, edit units, watch) }
   now - 1
 }
 

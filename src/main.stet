@@ -42,10 +42,11 @@ fn read_time(option: Str, text: Str) -> Time fails Stop {
     else fail :bad_input("{option} takes a time such as 1:30.25, in whole hundredths of a second")
 }
 
-fn Options.frames(self, end: Size) -> Frames fails Stop {
+fn Options.frames(self, board: Storyboard) -> Frames fails Stop {
   step = Span.of(read_time("--every", @step)) else fail :bad_input("--every can't be 0")
   first = read_time("--from", @from)
-  last = if @to is some(text) { min(read_time("--to", text), end) } else { end }
+  to = if @to is some(text) { read_time("--to", text) } else { board.end }
+  last = if board.loops() { to } else { min(to, board.end) }
   if first > last {
     fail :bad_input("--from is after {clock.format(last)}, where the frames end")
   }
@@ -137,7 +138,7 @@ fn summary(show: Show, frames: Frames, soonest_loop: Size?) -> Text {
 fn run(options: Options) fails Stop {
   out = options.out.path()
   board = read_storyboard(options.storyboard.path(), out)
-  frames = options.frames(board.end)
+  frames = options.frames(board)
   Schedule { show, soonest_loop } = schedule(board)
   slides = read_slides(show.board, options.pictures.path(), out)
   out_folder.write(out, show, slides, frames) catch e { fail :write_failed("{e}") }

@@ -8,7 +8,7 @@ import ./light { Beam }
 import ./picture { Color }
 import ./png_write
 import ./projector { Timing }
-import ./sketches { Drawn, Name, Sketch, level_wanted }
+import ./sketches { Drawn, Name, Sketch, Step, level_wanted }
 
 const show_text = """
   slide 2x2
@@ -198,6 +198,24 @@ test "a loop's lists and summary say how often it repeats" with scenarios {
   })
 }
 
+test "a loop's frames end at its time, unless --to reaches into later showings" with scenarios {
+  with_tool(() => {
+    write_file("show.txt", looping_show("8"))
+    expect run_command("show.txt art out --every 0.5").exit_code == 0
+    first = List.filled_by(16, index => screen_at(50 * index))
+    expect screen_at(800) == [[255, 0, 0], [255, 0, 0], [0, 0, 0]] and screen_at(850) is none
+    expect run_command("show.txt art out --from 8.01")
+      == refusal(2, "--from is after 0:08.00, where the frames end")
+    expect run_command("show.txt art out --from 21 --to 20")
+      == refusal(2, "--from is after 0:20.00, where the frames end")
+
+    expect run_command("show.txt art out --every 0.5 --from 1:20 --to 1:27.5").stdout
+      .contains("preview: 16 frames\n")
+    expect List.filled_by(16, index => screen_at(8000 + 50 * index)) == first
+    expect screen_at(0) is none
+  })
+}
+
 test "a loop that doesn't fit exits with 1, and leaves the earlier show as it was" with scenarios {
   with_tool(() => {
     expect run_command("show.txt art out --every 4").exit_code == 0
@@ -383,12 +401,15 @@ type Slots = Int where 1 <= it <= 6
 
 const frame_step = 13
 
-// Runs the tool on a sketch, and takes out each line that it reports. Returns whether any are left.
-fn write_show(edit sketch: Sketch, slots: Slots) -> Bool {
+fn write_dots() {
   for name in Name.all {
     write_file("art/{name.name}", png_write.encode(dot_of(name)))
   }
+}
 
+// Runs the tool on a sketch, and takes out each line that it reports. Returns whether any are left.
+fn write_show(edit sketch: Sketch, slots: Slots) -> Bool {
+  write_dots()
   while not sketch.lines.is_empty() {
     write_file("show.txt", "slide 1x1\ntray {slots}\n{sketch.storyboard_text()}")
     run = run_command("show.txt art out --every {clock.format(frame_step)}")
@@ -400,6 +421,22 @@ fn write_show(edit sketch: Sketch, slots: Slots) -> Bool {
   }
 
   false
+}
+
+fn check_levels(bank: [Unit], stack_count: Size, steps: [Step], now: Int) {
+  for stack in 0..stack_count {
+    for name in Name.all {
+      holders = bank.filter(unit => unit.stack == "s{stack}" and unit.picture() == name.name)
+      expect holders.sum(unit => unit.projector.level()) == level_wanted(steps, stack, name, now)
+    }
+  }
+}
+
+fn check_frame(bank: [Unit], now: Int) {
+  if now >= 0 and now % frame_step == 0 {
+    frame = read_file_bytes("out/frames/{now.zero_pad(8)}.png") else panic("a frame is missing")
+    expect png_read.decode(frame).get(0, 0) == spot_lit_by(bank)
+  }
 }
 
 test "trays filled from loading.txt play cues.bin as the storyboard and the frames say" (
@@ -417,23 +454,44 @@ test "trays filled from loading.txt play cues.bin as the storyboard and the fram
 
     steps = sketch.steps()
     end = booth.play(bytes, edit units, (now, bank) => {
-      for stack in 0..sketch.stacks.size {
-        for name in Name.all {
-          holders = bank.filter(unit => unit.stack == "s{stack}" and unit.picture() == name.name)
-          expect holders.sum(unit => unit.projector.level())
-            == level_wanted(steps, stack, name, now)
-        }
-      }
-
-      if now >= 0 and now % frame_step == 0 {
-        frame = read_file_bytes("out/frames/{now.zero_pad(8)}.png") else panic("a frame is missing")
-        expect png_read.decode(frame).get(0, 0) == spot_lit_by(bank)
-      }
+      check_levels(bank, sketch.stacks.size, steps, now)
+      check_frame(bank, now)
     })
 
     expect end == steps.map(step => step.at + max(step.length, sketch.afterglow)).max()
 
     // No slide is loaded for nothing.
     expect units.all(unit => unit.projector.slot == max(unit.slides.size - 1, 0))
+  })
+}
+
+test "the two files play a loop again and again, at the soonest time in its summary" (
+  drawn: Drawn,
+  slots: Slots,
+) with scenarios {
+  set_time_limit(120s)
+  with_tool(() => {
+    write_dots()
+    sketch = drawn.sketch().fitted_for_loop(slots)
+    start = "slide 1x1\ntray {slots}\n{sketch.storyboard_text()}"
+    write_file("show.txt", start + "20 loop")
+    printed = run_command("show.txt art out --no-frames").stdout
+    period = clock.parse(printed.words().last() else "") else panic("there's no soonest time")
+
+    write_file("show.txt", "{start}{clock.format(period)} loop")
+    frames = "--every {clock.format(frame_step)} --to {clock.format(3 * period)}"
+    expect run_command("show.txt art out {frames}").exit_code == 0
+
+    (some(bytes), some(lists)) = written_show() else panic("a file is missing")
+    timing = Timing { travel: sketch.travel, warmup: sketch.warmup, afterglow: sketch.afterglow }
+    var units = booth.load(lists, timing, slots, period)
+    steps = sketch.steps()
+    end = booth.play(bytes, edit units, (now, bank) => {
+      check_levels(bank, sketch.stacks.size, steps, if now < 0 { now } else { now % period })
+      check_frame(bank, now)
+    }, showings: 3)
+
+    expect end == 3 * period - sketch.warmup - 1
+    expect units.all(unit => unit.projector.slot == 0 and not unit.projector.is_moving())
   })
 }

@@ -69,6 +69,21 @@ def check_full_trays():
     assert result.returncode == 1 and "the cue at 24:00.00" in result.stderr, result
 
 
+def check_all_day():
+    """The same trays go home after every showing, and the last showing on the clock is like the first."""
+    lines = ["tray 140"] + [f"stack s{stack} 3 at {stack * WIDTH},0" for stack in range(STACKS)]
+    for number in range(STACKS * SLIDES_PER_STACK):
+        lines.append(f"{number // STACKS * 6} s{number % STACKS} dissolve 2 {number}.png")
+    lines += [f"24:00 s{stack} dissolve 2 black" for stack in range(STACKS)]
+
+    # From slot 80 of 140, a tray goes forward by 61.
+    result = run(lines + ["30:00 loop"], "--from", "99:30:02", "--to", "99:59:59.99", "--every", "6")
+    assert result.stdout.endswith("loop: every 30:00.00, and no sooner than 25:15.50\n"), result
+    for turn in range(SLIDES_PER_STACK):
+        pictures = [rows_of(turn * STACKS + stack) for stack in range(STACKS)]
+        assert read_screen(35_820_200 + 600 * turn) == [b"".join(row) for row in zip(*pictures)], turn
+
+
 def check_longest_show():
     """An animation runs for as long as the clock can count, and its last step is still on time."""
     result = run(["stack s 3", "0.99 s animate 1 x119999 0.png 1.png 2.png"], "--from", "99:59:57.98")
@@ -78,4 +93,5 @@ def check_longest_show():
 
 os.mkdir("art")
 check_full_trays()
+check_all_day()
 check_longest_show()
