@@ -54,7 +54,7 @@ pub type Projector {
   pub readonly slide_count: Size,
   pub readonly slot: Size = 0,  // in the gate or on its way there, counted from 0
   pub readonly travel_left: Size = 0,
-  pub readonly way_home: Way? = none,      // from when the tray sets off for home until it's there
+  pub readonly way_home: Way? = none,      // if the tray's latest move was toward home
   pub readonly warmup_left: Size? = none,  // none while the lamp is off
   dimmer: Dimmer = Dimmer {},
   heat: Size = 0,  // a level times the ticks of afterglow, so that it drops by `full` in each tick
@@ -73,7 +73,9 @@ pub fn Projector.new(timing: Timing, tray_size: Size, slide_count: Size) -> Proj
 }
 
 // A tray on its way home doesn't stop between slots.
-pub fn Projector.is_moving(self) -> Bool { @travel_left > 0 or @way_home is not none }
+pub fn Projector.is_moving(self) -> Bool {
+  @travel_left > 0 or (@way_home is not none and @slot != 0)
+}
 
 pub fn Projector.is_warm(self) -> Bool { @warmup_left == 0 }
 
@@ -109,12 +111,14 @@ pub fn Projector.obey(edit self, command: Command) fails Fault {
     @slot == old @slot + 1 and @slot < @slide_count
   }
 
-  if @travel_left > 0 or (@way_home is some(way) and command != :home(way)) { fail :tray_moving }
+  is_next_step = @travel_left == 0 and command is :home(way) and @way_home == way
+  if @is_moving() and not is_next_step { fail :tray_moving }
   match command {
     :advance => {
       if not @is_dark() { fail :lamp_glowing }
       if @slot + 1 >= @slide_count { fail :tray_finished }
       @move_to(@slot + 1)
+      @way_home = none
     }
     :home(way) => {
       if not @is_dark() { fail :lamp_glowing }
@@ -151,7 +155,6 @@ pub fn Projector.tick(edit self) {
   claim @slot == old @slot
 
   if @travel_left > 0 { @travel_left -= 1 }
-  if @travel_left == 0 and @slot == 0 { @way_home = none }
   if @warmup_left is some(left) and left > 0 { @warmup_left = left - 1 }
   if @dimmer.left > 0 { @dimmer.left -= 1 }
   @heat = max(@heat - full, @dimmer.level() * @timing.afterglow)

@@ -93,8 +93,13 @@ test "a tray goes home slot by slot, backward or round through its empty slots" 
   }
 
   expect if way == :backward { slots == [1, 0] } else { slots == [3, 4, 0] }
-  expect projector == Projector(timing, 5, 3)
+  expect projector == Projector { ..Projector(timing, 5, 3), way_home: way }
   expect projector.obey(:home(way)) fails :tray_finished
+
+  // The next showing moves it on as the first did.
+  projector.obey(:advance)
+  _ = projector.watch(timing.travel)
+  expect projector.slot == 1 and not projector.is_moving()
 }
 
 test "a tray that has set off for home does nothing else until it's there" {
