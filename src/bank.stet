@@ -182,6 +182,7 @@ inline fn Bank.run_tick(edit self) fails Refusal {
   }
 
   for edit station in @stations { station.projector.tick() }
+  proof track.time_moves_on(@track, @next_tick)
   @next_tick += 1
   @track_time += 1
   if @track.loops and @track_time == @track.end {

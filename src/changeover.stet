@@ -2,10 +2,11 @@
 part of projector
 
 // Whether `second` may be given this many ticks after `first`. A change of slide is a fade out, an
-// advance, a warmup and a fade up.
+// advance, a warmup and a fade up. Nothing follows the moves home in the same showing.
 pub spec fn Timing.may_follow(self, first: Command, second: Command, elapsed: Int) -> Bool {
   match (first, second) {
-    (:fade(0, length), :advance) => elapsed >= max(length, @afterglow)
+    (:fade(0, length), :advance | :home(_)) => elapsed >= max(length, @afterglow)
+    (:home(way), :home(next)) => way == next and elapsed >= @travel
     (:advance, :warm) => elapsed >= @travel
     (:warm, :fade(_, _)) => elapsed >= @warmup
     (:fade(_, _), :fade(_, _)) => elapsed >= 1
@@ -16,8 +17,8 @@ pub spec fn Timing.may_follow(self, first: Command, second: Command, elapsed: In
 // Whether the projector is as it would be this many ticks after that command.
 pub spec fn Projector.is_doing(self, command: Command, elapsed: Int) -> Bool {
   match command {
-    :advance => @travel_left == max(@timing.travel - elapsed, 0) and @warmup_left is none
-    :home(_) => @travel_left == max(@timing.travel - elapsed, 0) and @warmup_left is none
+    :advance => @is_traveling(elapsed) and @way_home is none
+    :home(way) => @is_traveling(elapsed) and @way_home == way
     :warm => @warmup_left == max(@timing.warmup - elapsed, 0)
     :fade(to, length) => @is_warm()
       and @dimmer.to == to
@@ -25,6 +26,10 @@ pub spec fn Projector.is_doing(self, command: Command, elapsed: Int) -> Bool {
       and @dimmer.left == max(length - elapsed, 0)
       and (to > 0 or @is_cooling(@timing.time_to_dark(length), elapsed))
   }
+}
+
+spec fn Projector.is_traveling(self, elapsed: Int) -> Bool {
+  @travel_left == max(@timing.travel - elapsed, 0) and @warmup_left is none and @dimmer.left == 0
 }
 
 // The heat stays under a straight line from its highest to 0.
@@ -56,8 +61,14 @@ pub proof fn carries_on(unit: Projector, command: Command, elapsed: Int) {
 pub proof fn is_ready(unit: Projector, first: Command, second: Command, elapsed: Int) {
   require unit.is_doing(first, elapsed), unit.timing.may_follow(first, second, elapsed)
   require second != :advance or unit.slot + 1 < unit.slide_count
+  require second is not :home(_) or unit.slot > 0
 
   claim unit.after_command(second) is some(next)
     and next.is_doing(second, 0)
-    and next.slot == unit.slot + Int(second == :advance)
+    and next.slot == match second {
+      :advance => unit.slot + 1
+      :home(:backward) => unit.slot - 1
+      :home(:forward) => if unit.slot + 1 < unit.tray_size { unit.slot + 1 } else { 0 }
+      else => unit.slot
+    }
 }

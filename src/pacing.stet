@@ -15,10 +15,25 @@ pub spec fn is_paced(orders: [Order], timing: Timing) -> Bool {
   }
 }
 
-// The slot that the orders leave in the gate.
+// The slot that the orders leave in the gate, before any moves home.
 pub spec fn slot_after(orders: [Order]) -> Int { orders.count(order => order.command == :advance) }
 
-// A projector refuses none of a track's orders, if they keep their pace and stay inside its tray.
+// How far forward the orders have turned the tray in all. It's home at 0, and after a whole turn.
+pub spec fn slots_turned(orders: [Order]) -> Int {
+  slot_after(orders)
+    + orders.count(order => order.command == :home(:forward))
+    - orders.count(order => order.command == :home(:backward))
+}
+
+// Whether the orders neither advance past the last slide, nor go on once the tray is home.
+pub spec fn stays_in_tray(orders: [Order], tray_size: Int, slide_count: Int) -> Bool {
+  slot_after(orders) < max(slide_count, 1) and every index, order in orders {
+    order.command is not :home(_) or 0 < slots_turned(orders[..index]) < tray_size
+  }
+}
+
+// In one showing, a projector refuses none of a track's orders, if they keep their pace and stay
+// inside its tray.
 pub proof fn none_is_refused(
   track: Track,
   timing: Timing,
@@ -28,7 +43,8 @@ pub proof fn none_is_refused(
   now: Int,
 ) {
   require is_paced(orders_for(track.orders, number), timing)
-  require slot_after(orders_for(track.orders, number)) < max(slide_count, 1)
+  require stays_in_tray(orders_for(track.orders, number), tray_size, slide_count)
+  require not track.loops or now <= track.end
   require every order in track.orders { -track.lead_in <= order.at }
 
   claim projector_at(track, timing, tray_size, number, slide_count, now) is not none
@@ -50,7 +66,12 @@ pub proof fn none_is_refused(
 // Whether the projector has obeyed these orders, and the tick `now` is about to begin.
 spec fn has_obeyed(unit: Projector, orders: [Order], now: Int) -> Bool {
   order = orders.last() else return unit == Projector(unit.timing, unit.tray_size, unit.slide_count)
-  unit.slot == slot_after(orders) and unit.is_doing(order.command, now - order.at)
+  unit.is_doing(order.command, now - order.at)
+    and if order.command is :home(_) {
+      unit.slot == if slots_turned(orders) == unit.tray_size { 0 } else { slots_turned(orders) }
+    } else {
+      unit.slot == slot_after(orders) and unit.slot == slots_turned(orders)
+    }
 }
 
 // No order is refused. `count` is how many of them come before the tick `now`.
@@ -63,7 +84,8 @@ proof fn all_are_obeyed(
   now: Int,
   count: Int,
 ) {
-  require is_paced(orders, timing), slot_after(orders) < max(slide_count, 1)
+  require is_paced(orders, timing), stays_in_tray(orders, tray_size, slide_count)
+  require not track.loops or now <= track.end
   require -track.lead_in <= now, every order in orders { -track.lead_in <= order.at }
   require 0 <= count <= orders.size,
     every index, order in orders { (index < count) == (order.at < now) }
@@ -76,6 +98,7 @@ proof fn all_are_obeyed(
     and has_obeyed(unit, orders[..count], now)
 
   if now > -track.lead_in {
+    prove track.time_at(now - 1) == now - 1
     is_due = count > 0 and orders[count - 1].at == now - 1
     all_are_obeyed(orders, timing, tray_size, slide_count, track, now - 1, count - Int(is_due))
     if played(Projector(timing, tray_size, slide_count), orders, track, now - 1) is some(before) {
@@ -86,6 +109,10 @@ proof fn all_are_obeyed(
         prove obeying(before, orders, now - 1) == before.after_command(order.command)
         prove slot_after(orders[..count])
           == slot_after(orders[..count - 1]) + Int(order.command == :advance)
+        prove slots_turned(orders[..count])
+          == slots_turned(orders[..count - 1])
+            + Int(order.command is :advance | :home(:forward))
+            - Int(order.command == :home(:backward))
         if count > 1 {
           projector.is_ready(
             before,

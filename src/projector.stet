@@ -125,7 +125,7 @@ pub fn Projector.obey(edit self, command: Command) fails Fault {
       if @slot == 0 { fail :tray_finished }
       @move_to(match way {
         :backward => @slot - 1
-        :forward => if @slot + 1 == @tray_size { 0 } else { @slot + 1 }
+        :forward => if @slot + 1 < @tray_size { @slot + 1 } else { 0 }
       })
 
       @way_home = way

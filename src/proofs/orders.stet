@@ -49,6 +49,7 @@ spec fn is_booked(tray: Tray, orders: [Order], timing: Timing) -> Bool {
   order = orders.last() else return false
   tray.timing == timing
     and is_paced(orders, timing)
+    and (every each in orders { each.command is not :home(_) })
     and slot_after(orders) == tray.slides.size - 1
     and order.command is :fade(level, length)
     and if level > 0 {
@@ -127,7 +128,8 @@ proof fn whole_plan_plays(planned: Plan, stacks: [StackPlan], board: Storyboard)
   require stacks.size == board.stacks.size,
     every number, stack in stacks { stack.is_for(board, number) }
   require planned.trays == stacks.flat_map(stack => stack.trays),
-    planned.track.lead_in == board.timing.warmup
+    planned.track.lead_in == board.timing.warmup,
+    not planned.track.loops
   require is_permutation(planned.track.orders, stacks.flat_map(stack => stack.orders))
   require planned.track.orders.sorted((a, b) => a.at < b.at)
 
