@@ -49,6 +49,8 @@ pub spec fn projector_at(
 pub spec fn played(unit: Projector, orders: [Order], track: Track, now: Int) -> Projector? {
   decreases max(now + track.lead_in, 0)
 
+  claim if result is some(after) { after.has_equipment_of(unit) }
+
   if now <= -track.lead_in { return unit }
   before = try played(unit, orders, track, now - 1)
   (try obeying(before, orders, track.time_at(now - 1))).after_tick()
@@ -56,6 +58,8 @@ pub spec fn played(unit: Projector, orders: [Order], track: Track, now: Int) -> 
 
 // Gives a projector those of the orders that are for the tick `now`.
 pub spec fn obeying(unit: Projector, orders: [Order], now: Int) -> Projector? {
+  claim if result is some(after) { after.has_equipment_of(unit) }
+
   order = orders.last() else return unit
   before = try obeying(unit, orders[..orders.size - 1], now)
   if order.at == now { before.after_command(order.command) } else { before }

@@ -7,6 +7,7 @@ import ./clock { Span }
 import ./demand
 import ./playback { level_played, projector_at }
 import ./projector { Level, fade_level }
+import ./showings { comes_to_rest, repeats_at }
 import ./storyboard { Cue, PictureId, Slide, Storyboard, cues_on, level_in }
 import ./track { Track }
 
@@ -32,6 +33,18 @@ pub type Show {
       and @track.period() == @board.end
       and every now in -@track.lead_in..@board.end { is_right_at(@board, @loading, @track, now) }
   }
+
+  // However long a loop runs, no order is refused, and each showing looks like the one before it.
+  claim not @board.loops() or repeats_forever(@board, @loading, @track)
+
+pub spec fn repeats_forever(board: Storyboard, loading: [List<PictureId>], track: Track) -> Bool {
+  every number, slides in loading {
+    every now: Int {
+      now < -track.lead_in
+        or repeats_at(track, board.timing, board.tray_size, number, slides.size, now)
+    }
+  }
+}
 
 // Whether, once the tick `now` is over, no order has been refused, and each stack shows every
 // picture at the level that the storyboard asks for.
@@ -120,6 +133,8 @@ pub fn rehearse(
       is_right_at(board, loading, decoded, earlier)
     }
 
+    invariant not decoded.loops or now <= decoded.end or are_at_rest(board, loading, decoded)
+
     is_restart = decoded.loops and now == decoded.end
     if is_restart and not bank.stations.all(station => station.projector.is_at_rest()) {
       fail :not_at_rest
@@ -163,6 +178,7 @@ pub fn rehearse(
     }
   }
 
+  proof rest_is_enough(board, loading, decoded)
   Show { board, loading, track_bytes, track: decoded }
 }
 

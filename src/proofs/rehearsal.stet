@@ -27,6 +27,31 @@ spec fn is_following(intent: Intent, begun: [Cue], now: Int) -> Bool {
     }
 }
 
+spec fn are_at_rest(board: Storyboard, loading: [List<PictureId>], track: Track) -> Bool {
+  every number, slides in loading {
+    comes_to_rest(track, board.timing, board.tray_size, number, slides.size)
+  }
+}
+
+proof fn rest_is_enough(board: Storyboard, loading: [List<PictureId>], track: Track) {
+  require not track.loops or (track.period() > 0 and are_at_rest(board, loading, track))
+
+  claim not track.loops or repeats_forever(board, loading, track)
+
+  if track.loops {
+    prove every number, slides in loading {
+      every now: Int {
+        now < -track.lead_in
+          or repeats_at(track, board.timing, board.tray_size, number, slides.size, now)
+      }
+    } by {
+      if now >= -track.lead_in {
+        showings.always_repeats(track, board.timing, board.tray_size, number, slides.size, now)
+      }
+    }
+  }
+}
+
 proof fn intent_is_asked(
   intent: Intent,
   board: Storyboard,
