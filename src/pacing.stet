@@ -2,6 +2,7 @@
 // obeys all orders that keep it.
 import ./playback { obeying, played, projector_at }
 import ./projector { Projector, Timing }
+import ./showings { comes_to_rest }
 import ./track { Order, Track, orders_for }
 
 // Whether one projector's orders begin by warming its lamp, and each waits for the one before it.
@@ -61,6 +62,35 @@ pub proof fn none_is_refused(
       orders.find_where(order => order.at >= now) else orders.size,
     )
   }
+}
+
+// Whether the orders leave the tray at its first slot, and free to move by the tick `now`.
+pub spec fn is_over_by(orders: [Order], timing: Timing, tray_size: Int, now: Int) -> Bool {
+  last = orders.last() else return -timing.warmup <= now
+  match last.command {
+    :fade(0, length) => slot_after(orders) == 0 and last.at + max(length, timing.afterglow) <= now
+    :home(_) => (slots_turned(orders) == 0 or slots_turned(orders) == tray_size)
+      and last.at + timing.travel <= now
+    else => false
+  }
+}
+
+pub proof fn is_at_rest_in_time(
+  track: Track,
+  timing: Timing,
+  tray_size: Size,
+  number: Int,
+  slide_count: Size,
+) {
+  require is_paced(orders_for(track.orders, number), timing)
+  require stays_in_tray(orders_for(track.orders, number), tray_size, slide_count)
+  require is_over_by(orders_for(track.orders, number), timing, tray_size, track.end)
+  require track.lead_in == timing.warmup, every order in track.orders { -track.lead_in <= order.at }
+
+  claim comes_to_rest(track, timing, tray_size, number, slide_count)
+
+  orders = orders_for(track.orders, number)
+  all_are_obeyed(orders, timing, tray_size, slide_count, track, track.end, orders.size)
 }
 
 // Whether the projector has obeyed these orders, and the tick `now` is about to begin.

@@ -27,6 +27,9 @@ pub fn Plan.loading(self) -> List<List<PictureId>> {
   @trays.map(tray => tray.slides.map(slide => slide.picture))
 }
 
+// Whether every lamp has been faded out.
+pub fn Plan.is_dark(self) -> Bool { @trays.all(tray => tray.ready_at() is not none) }
+
 pub type Problem =
   | overlap(line: Size, until: Size)  // the stack is still busy with the cue on that line
   | too_many_slides                   // the scene has more slides than the stack has projectors
@@ -68,6 +71,8 @@ pub fn plan(board: Storyboard) -> Plan fails Trouble {
         }
       }
   }
+
+  claim if succeeds { result.is_booked_on(board) }
 
   // No fade is shifted or stretched: each has just the time and length of a cue for its stack.
   claim if succeeds {

@@ -1,6 +1,13 @@
 // The steps of the proof that the planner's orders are those of its bookings, and keep their pace.
 part of planner
 
+// Whether the track has just the orders for the trays, which are the storyboard's.
+pub spec fn Plan.is_booked_on(self, board: Storyboard) -> Bool {
+  @track.lead_in == board.timing.warmup
+    and are_booked(@trays, @track.orders, 0, board.timing)
+    and every tray in @trays { tray.capacity == board.tray_size }
+}
+
 spec fn StackPlan.is_booked(self) -> Bool { are_booked(@trays, @orders, @first_projector, @timing) }
 
 spec fn StackPlan.is_between_cues(self) -> Bool {
@@ -44,7 +51,7 @@ spec fn are_booked(trays: [Tray], orders: [Order], first: Int, timing: Timing) -
 
 // Whether a projector's orders keep their pace, bring its last slide to the gate, and leave its
 // lamp as the booking says.
-spec fn is_booked(tray: Tray, orders: [Order], timing: Timing) -> Bool {
+pub spec fn is_booked(tray: Tray, orders: [Order], timing: Timing) -> Bool {
   gate = tray.gate() else return tray.timing == timing and orders.is_empty()
   order = orders.last() else return false
   tray.timing == timing
@@ -115,7 +122,7 @@ proof fn two_are_booked(
 }
 
 // Sorting by time leaves each projector's own orders as they were.
-proof fn sorting_keeps_turns(sorted: [Order], orders: [Order], number: Int, timing: Timing) {
+pub proof fn sorting_keeps_turns(sorted: [Order], orders: [Order], number: Int, timing: Timing) {
   require is_permutation(sorted, orders), sorted.sorted((a, b) => a.at < b.at)
   require is_paced(orders_for(orders, number), timing)
 
@@ -134,6 +141,7 @@ proof fn whole_plan_plays(planned: Plan, stacks: [StackPlan], board: Storyboard)
   require planned.track.orders.sorted((a, b) => a.at < b.at)
 
   claim planned.trays.size == board.first_projector(board.stacks.size)
+  claim planned.is_booked_on(board)
   claim every number, tray in planned.trays {
     tray.slides.size <= board.tray_size and every now: Int {
       projector_at(planned.track, board.timing, board.tray_size, number, tray.slides.size, now)
@@ -144,10 +152,7 @@ proof fn whole_plan_plays(planned: Plan, stacks: [StackPlan], board: Storyboard)
   joined_are_booked(stacks, board.timing)
   prove every tray in planned.trays { tray.capacity == board.tray_size }
   prove every number, tray in planned.trays {
-    every now: Int {
-      projector_at(planned.track, board.timing, board.tray_size, number, tray.slides.size, now)
-        is not none
-    }
+    is_booked(tray, orders_for(planned.track.orders, number), board.timing)
   } by {
     sorting_keeps_turns(
       planned.track.orders,
@@ -155,6 +160,14 @@ proof fn whole_plan_plays(planned: Plan, stacks: [StackPlan], board: Storyboard)
       number,
       board.timing,
     )
+  }
+
+  prove every number, tray in planned.trays {
+    every now: Int {
+      projector_at(planned.track, board.timing, board.tray_size, number, tray.slides.size, now)
+        is not none
+    }
+  } by {
     pacing.none_is_refused(
       planned.track, board.timing, board.tray_size, number, tray.slides.size, now,
     )
