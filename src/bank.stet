@@ -84,9 +84,6 @@ pub fn Bank.new(board: Storyboard, loading: [List<PictureId>], take track: Track
     for place in 0..stack.size {
       invariant stations.size == board.first_projector(index) + place
         and are_in_place(stations, board, loading)
-      invariant every station in stations {
-        station.projector == Projector(board.timing, board.tray_size, station.slides.size)
-      }
 
       slides = loading[stations.size]
       stations.push(Station {
@@ -117,11 +114,7 @@ pub fn Bank.run_through(edit self, time: Int) fails Refusal {
 
   claim @has_equipment_of(old self)
 
-  while @next_tick <= time {
-    invariant @is_on_track() and @has_equipment_of(old self)
-
-    @run_tick()
-  }
+  while @next_tick <= time { @run_tick() }
 }
 
 spec fn Bank.has_equipment_of(self, other: Bank) -> Bool {

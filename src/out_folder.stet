@@ -69,8 +69,6 @@ fn write_frames(folder: Path, show: Show, slides: [Picture], frames: Frames) fai
   batch_size = 256
   var bank = show.bank()
   for start in 0..frames.count by batch_size {
-    invariant bank.is_on_track() and is_bank_of(bank, show.board, show.loading, show.track)
-
     var snapshots = List<Snapshot>()
     for index in start..min(start + batch_size, frames.count) {
       invariant bank.next_tick <= frames.first + index * frames.step

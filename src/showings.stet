@@ -46,6 +46,8 @@ pub proof fn always_repeats(
 
   unit = Projector(timing, tray_size, slide_count)
   orders = orders_for(track.orders, number)
+
+  // Both times are at the same point of the first showing.
   prove track.time_at(now + track.period()) == track.time_at(now)
   is_as_at_first(unit, orders, track, now)
   is_as_at_first(unit, orders, track, now + track.period())

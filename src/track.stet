@@ -146,9 +146,6 @@ fn from_words(form: Form, lead_in: Span, words: [Size]) -> Track? {
   var level: Level = full, length: Span = 1
   for word in words {
     invariant -lead_in <= now and every order in orders { -lead_in <= order.at <= now }
-    invariant every later in 0..orders.size {
-      every earlier in 0..later { orders[earlier].at <= orders[later].at }
-    }
 
     (opcode, operand) = form.split_word(word)
     order = Order { at: now, projector: operand, command: :advance }
