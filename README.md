@@ -57,6 +57,23 @@ A scene is `black`, or PNG files joined by `+`, each with its dimmer at 100% unl
 A projector needs afterglow + travel + warmup to change its slide, but can show the same one again at
 once. So a quick animation needs a projector for each of its pictures.
 
+## Running all day
+
+With `loop` in place of `end`, the trays go home and the show starts again by itself. The loop's time
+is the next showing's 0:00, and each stack's last scene has to be `black`. With `0:45 loop`, the demo's
+summary gains
+
+    loop: every 0:45.00, and no sooner than 0:38.75
+
+Once its last slide has faded out, each tray takes the shorter way round to slot 1. That depends on
+its size, so use trays of exactly the size in loading.txt. All have to be at rest one warmup before the
+loop's time, and the loop is never put off for them. With `0:38 loop`, it exits with 1:
+
+    slideshow: line 38: the loop at 0:38.00 doesn't fit on east: projector 5 can't start again until 0:38.75
+
+cues.bin then holds one showing with its moves home, and begins with LOOP in place of CUE1. The preview
+stops at the loop's time, unless `--to` reaches further. `--from 0:35 --to 0:50` shows the restart.
+
 ## How far to trust it
 
 The rules are in NOTES.md. The proofs are of the simulated projector in src/projector.stet, and not of
@@ -64,6 +81,7 @@ a real one.
 
 **Proved,** for every storyboard once it has been read:
 - Whatever commands a projector gets, its tray never moves while its lamp glows. It refuses them.
+  It only goes backward, or to an empty slot, on a command to go home.
 - It never has to refuse the planner's orders, which always wait for the afterglow, the travel and the
   warmup. No tray gets more slides than it holds.
 - Each cue puts its slides in the gates and sends their lamps to its levels, and the other lamps to
@@ -73,6 +91,10 @@ a real one.
   reported. The reported cue is itself impossible, unless the report is of full trays.
 - Full trays are reported only if no tray, as the planner has loaded them, can take the slide, and
   one whose lamp is out has no slot left. Another loading may still fit (rule 4).
+- In a loop, each projector gets the orders that it would with `end`, and then takes the shorter way
+  home, with no pause once it may move. It's at rest when the track starts again.
+- A loop is refused just when a projector wouldn't be at rest by then. The report has the last to come
+  to rest, the lowest in a tie, and the time that it needs. A loop that's accepted keeps its time.
 - Each preview frame is drawn from the projectors as the track leaves them in that frame's tick.
   The drawing itself is only tested, and so are the choice of ticks and the frames' names.
 
@@ -85,14 +107,20 @@ that this rehearsal overlooks nothing. If it passes, no order was refused, and i
 second of the show and the track, each stack's dimmers show just what the cues ask for. So each cue's
 scene is fully up from the end of its fade. That the planner's track always passes is only tested.
 
+A loop is rehearsed for one showing. If it passes, it's proved that however long it runs, no order is
+refused, and every projector has the same slot and the same glow as it had one showing earlier.
+
 **Only tested:**
 - No loading could play an impossible cue. This is compared with a search of every loading, on small
   shows with up to three stacks, animations and cues that overlap.
 - The very cue at which trays are full, against a model of the planner's loading.
 - A cue that's moved to the time in its report is rid of that trouble, and no sooner. The words in a
   report have examples only.
+- A loop's light, with its afterglow, is that of the same show with `end`. The summary's soonest time
+  is accepted, and a tick sooner isn't. A loop whose stack doesn't end in black is refused.
 - loading.txt and cues.bin, as they're written, play the show. Drawn shows are played from the two
-  files by readers of the tests' own, and compared with the storyboard and the frames.
+  files by readers of the tests' own, and compared with the storyboard and the frames. Loops are
+  played three times.
 - The readers give the right cues and pixels, and pictures are scaled rightly.
 - Drawing and writing frames: where each stack's light falls, the panel, and the tables of light,
   against the same sum in floating point.
@@ -105,6 +133,9 @@ scene is fully up from the end of its fade. That the planner's track always pass
 On four cores it draws about 75 frames a second at 1920x1080. A 24-minute show of 1,200 six-megapixel
 pictures on 15 projectors, with a frame for each second, takes 17 seconds and 700 MB. Every picture is
 kept in memory at the size of a slide, and each cue or step of an animation takes about 350 bytes.
+
+To preview a later showing, it plays all those before it. The demo takes about a second to get to the
+hundredth hour.
 
 Dissolves take a few bytes of track a second, and an animation takes a few bytes in all. But
 animations that run at once, and seldom fall into step, take 2 or 3 bytes for every step.
