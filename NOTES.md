@@ -1,7 +1,9 @@
 # Notes
 
 ## Open questions
-None.
+- What should `--keep-frames` do once the show or a picture has changed? The ticket doesn't say, and
+  the earlier frames would break rule 6. For now they all go, even those that the change didn't touch,
+  and the summary says `0 kept`. Would you rather that the run was refused?
 
 ## Rules that must always hold
 1. A tray never moves while its lamp is visibly glowing, in either direction, or across a restart.
@@ -14,11 +16,14 @@ None.
    a projector is ready but full, or if some are idle and all of those are full. An idle projector has
    no slide of this scene or the one before.
 5. The loading lists fit my trays, and belong to the cue track that's beside them.
-6. The preview shows what the cue track really does, with the lamps' light added together.
+6. The preview shows what the cue track really does, with the lamps' light added together. That goes
+   for the frames that are kept from earlier runs too.
 7. However long a loop runs, every showing puts the same light on the screen at the same times as the
    first, and as the show would with `end`.
 8. A loop is never put off to make it fit. A show without one gets nothing of a loop's: no moves home,
    no extra lines, and a track that plays once.
+9. The frames that a run draws and those that it keeps add up to the frames in the folder.
+10. A run that's refused leaves OUT as it was.
 
 ## Other rules
 - Times are in whole hundredths of a second. A finer one is refused, and never rounded.
@@ -48,9 +53,9 @@ None.
 - A picture's name is a path inside PICTURES, and can't have a space, `+`, `#` or a `..` step, or go
   through a link that leads out. Two names are two pictures to the planner, even if they lead to one
   file.
-- A show that doesn't fit, or a bad input, leaves OUT as it was. Any other run removes the earlier
-  frames in OUT/frames, which are the files named with eight digits and .png, and any hidden file
-  that an interrupted run was saving.
+- Without `--keep-frames`, a run removes the earlier frames in OUT/frames, which are the files named
+  with eight digits and .png. With or without it, it removes any hidden file that an interrupted run
+  was saving.
 - A run is refused if an input is one of its outputs, or is in OUT/frames.
 - If several pictures are bad, any one of them may be reported.
 - If the summary can't be printed, the run exits with 3, though the show has been written.
@@ -69,6 +74,17 @@ None.
   cue to finish, even one that only holds black.
 - The frame at TIME is the next showing's first. `--from` may only pass TIME if `--to` does.
 
+### Keeping frames
+- With `--keep-frames`, a run draws all the frames that it would without, even at a time that has one.
+  The show's other frames stay, and only those count as kept. So do a loop's from later showings, and
+  those that an interrupted run had finished.
+- Every run notes which show its frames are of, in the hidden file OUT/.preview-stamp. It's the same
+  show while the track, the slides in each slot, their pixels, the stacks' sizes and places, the travel,
+  warmup and afterglow, and a loop's tray size are the same. Comments and names don't count.
+- A frame from after the show's `end` isn't kept, and nor is an empty file.
+- A folder from before the option has no stamp. There, if the track is the same, each earlier frame is
+  compared with the show, and stays if it's right. That takes about as long as drawing it, once.
+
 ### Limits
 - The clock and the preview's panel set these: times up to 99:59:59.99, 99 projectors in a stack, 999
   slots in a tray, and sizes and places up to 9999 pixels.
@@ -77,4 +93,4 @@ None.
 - No run is refused for the memory that it needs. A 48 KB PNG of 20,000 by 20,000 pixels takes 1.2 GB,
   and so does one line that animates 3.6 million steps.
 - Frames aren't synced to disk. A power cut may leave a good track with missing or stale frames, even
-  if the run had finished, so run again after one.
+  if the run had finished, so run again after one, without `--keep-frames`.
