@@ -313,7 +313,7 @@ test "a run that's refused leaves the earlier show as it was" with scenarios {
 
 test "an input is never written over" with scenarios {
   with_tool(() => {
-    for name in ["loading.txt", "cues.bin"] {
+    for name in ["loading.txt", "cues.bin", ".preview-stamp"] {
       write_file(name, show_text)
       expect run_command("{name} art .") == refusal(2, "{name} is where the output goes")
       expect read_file(name) == show_text
@@ -372,7 +372,7 @@ test "whatever fails, the next run leaves just what it would in a new folder" wi
     expect run_command("other.txt art out --every 4").exit_code == 0
     fresh = files_in_out()
     expect fresh.map(file => file.0)
-      == ["out/cues.bin", "out/frames/00000000.png", "out/loading.txt"]
+      == ["out/.preview-stamp", "out/cues.bin", "out/frames/00000000.png", "out/loading.txt"]
 
     // NOTES.md doesn't promise that frames outlast a power cut.
     _ = simulate(except: [:power_loss], () => run_command("show.txt art out --every 4"))

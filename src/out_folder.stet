@@ -10,10 +10,14 @@ import ./playback { projector_at }
 import ./png_write
 import ./preview { Snapshot }
 import ./rehearsal { Show }
+import ./stamp
 
 fn track_file(out: Path) -> Path { "{out}/cues.bin" }
 
 fn loading_file(out: Path) -> Path { "{out}/loading.txt" }
+
+// It says which show all the frames are of.
+fn stamp_file(out: Path) -> Path { "{out}/.preview-stamp" }
 
 fn frames_folder(out: Path) -> Path { "{out}/frames" }
 
@@ -33,6 +37,7 @@ fn is_frame_name(name: Str) -> Bool {
 pub fn is_output(path: Path, out: Path) -> Bool fails io.Error {
   io.is_same_file(path, track_file(out))
     or io.is_same_file(path, loading_file(out))
+    or io.is_same_file(path, stamp_file(out))
     or (io.stat(path)?.kind == :file and io.is_within(path, frames_folder(out)))
 }
 
@@ -40,7 +45,8 @@ pub fn is_output(path: Path, out: Path) -> Bool fails io.Error {
 pub data Frames { first: Size, step: Span, count: Size }
 
 // The old track goes first and the new one comes last, so a track is never found beside the loading
-// lists of another show.
+// lists of another show. The stamp changes once the old frames are gone for good, and before any
+// new one is drawn, so it's true however the run ends.
 pub fn write(out: Path, show: Show, slides: [Picture], frames: Frames) fails io.Error {
   // The crash simulation wouldn't notice if the removal weren't synced.
   claim before io.save(_, _, _) { io.remove(track_file(out), durable: true) returned _ }
@@ -49,6 +55,8 @@ pub fn write(out: Path, show: Show, slides: [Picture], frames: Frames) fails io.
   _lock = io.lock("{out}/")
   io.remove(track_file(out))
   remove_frames(frames_folder(out))
+  io.sync(frames_folder(out))
+  io.save(stamp_file(out), stamp.of(show, slides))
   write_frames(frames_folder(out), show, slides, frames)
   io.save(loading_file(out), loading.lists(show))
   io.save(track_file(out), show.track_bytes)
