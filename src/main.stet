@@ -23,6 +23,7 @@ data Options {
   from: Text = "0:00",   // the time of the first frame
   to: Text?,             // leave out the frames after this time
   no_frames: Bool,       // leave out all the frames
+  keep_frames: Bool,     // keep this show's other frames from earlier runs
 }
 
 Options is cli.Cli {
@@ -116,15 +117,17 @@ fn schedule(take board: Storyboard) -> Schedule fails Stop {
   Schedule { show, soonest_loop }
 }
 
-fn summary(show: Show, frames: Frames, soonest_loop: Size?) -> Text {
+// `kept` is none unless the run was asked to keep frames.
+fn summary(show: Show, frames: Frames, kept: Size?, soonest_loop: Size?) -> Text {
   cues = show.board.cues.size.with_noun("cue", "cues")
   slides = show.loading.sum(tray => tray.size).with_noun("slide", "slides")
   trays = show.loading.count(tray => not tray.is_empty()).with_noun("tray", "trays")
   rate = F64(show.track_bytes.size * clock.ticks_per_second) / F64(show.board.end)
   var text = "{cues} in {clock.format(show.board.end)}, with {slides} in {trays}\n"
     + "cue track: {show.track_bytes.size} bytes, {rate.to_fixed(1)} a second\n"
-    + "preview: {frames.count.with_noun("frame", "frames")}\n"
+    + "preview: {frames.count.with_noun("frame", "frames")}"
 
+  text.add(if kept is some(count) { ", and {count.with_commas()} kept\n" } else { "\n" })
   if soonest_loop is some(soonest) {
     text.add(
       "loop: every {clock.format(show.board.end)}, and no sooner than {clock.format(soonest)}\n"
@@ -141,8 +144,12 @@ fn run(options: Options) fails Stop {
   frames = options.frames(board)
   Schedule { show, soonest_loop } = schedule(board)
   slides = read_slides(show.board, options.pictures.path(), out)
-  out_folder.write(out, show, slides, frames) catch e { fail :write_failed("{e}") }
-  io.write_stdout(summary(show, frames, soonest_loop)) catch e {
+  count = out_folder.write(out, show, slides, frames, options.keep_frames) catch e {
+    fail :write_failed("{e}")
+  }
+
+  kept: Size? = if options.keep_frames { count } else { none }
+  io.write_stdout(summary(show, frames, kept, soonest_loop)) catch e {
     fail :write_failed("the show is written, but its summary isn't: {e}")
   }
 }

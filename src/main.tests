@@ -381,6 +381,113 @@ test "whatever fails, the next run leaves just what it would in a new folder" wi
   })
 }
 
+const black_summary =
+  "1 cue in 0:05.00, with 0 slides in 0 trays\ncue track: 7 bytes, 1.4 a second\npreview: "
+
+test "a preview is built up a piece at a time" with scenarios {
+  with_tool(() => {
+    write_file("show.txt", "stack s 1\n0 s cut black\n5 end\n")
+    for (options, expected) in [
+      ("--every 1", CommandResult { stdout: "{black_summary}6 frames\n" }),
+      (
+        "--keep-frames --from 1.5 --to 2.5",
+        CommandResult { stdout: "{black_summary}11 frames, and 5 kept\n" },
+      ),
+      ("--keep-frames --from 9", refusal(2, "--from is after 0:05.00, where the frames end")),
+      (
+        "--keep-frames --no-frames",
+        CommandResult { stdout: "{black_summary}0 frames, and 16 kept\n" },
+      ),
+      ("--to 0.2", CommandResult { stdout: "{black_summary}3 frames\n" }),
+      ("--keep-frames --from 5", CommandResult { stdout: "{black_summary}1 frame, and 3 kept\n" }),
+    ] {
+      expect run_command("show.txt art out {options}") == expected
+    }
+  })
+}
+
+test "a loop's frames from later showings are kept" with scenarios {
+  with_tool(() => {
+    write_file("show.txt", "stack s 1\n0 s cut black\n5 loop\n")
+    write_file("out/frames/notes.txt", "Look at the restart.\n")
+    loop_line = "loop: every 0:05.00, and no sooner than 0:00.01\n"
+    expect run_command("show.txt art out --keep-frames --from 6 --to 7 --every 0.5")
+      == CommandResult { stdout: "{black_summary}3 frames, and 0 kept\n{loop_line}" }
+    expect run_command("show.txt art out --keep-frames --every 5")
+      == CommandResult { stdout: "{black_summary}2 frames, and 3 kept\n{loop_line}" }
+    expect read_file("out/frames/notes.txt") == "Look at the restart.\n"
+  })
+}
+
+// Runs the tool with --keep-frames, and returns what its summary says of the preview.
+fn add_frames(options: Str) -> Text {
+  run = run_command("show.txt art out --keep-frames {options}")
+  expect run.exit_code == 0 and run.stderr == ""
+  run.stdout.lines()[2].trim_prefix("preview: ")
+}
+
+test "a kept frame isn't drawn again, and a chosen one is" with scenarios {
+  with_tool(() => {
+    expect add_frames("--every 2") == "3 frames, and 0 kept"
+    for tick in [200, 400] { write_file("out/frames/00000{tick}.png", "marked") }
+
+    expect add_frames("--from 2 --to 3.99 --every 1") == "2 frames, and 2 kept"
+    expect screen_at(200) == [[0, 255, 0], [255, 255, 0], [255, 0, 0]]
+    expect read_file("out/frames/00000400.png") == "marked"
+  })
+}
+
+test "only the show's whole frames are kept, and other files are left alone" with scenarios {
+  with_tool(() => {
+    expect add_frames("--every 5") == "2 frames, and 0 kept"
+    mine = ["best.png", "1887.png", "+0000010.png", "000000100.png", "00000010.txt"]
+    for name in mine { write_file("out/frames/{name}", "mine") }
+    before = files_in_out()
+
+    write_file("out/frames/.00000100.png.9dfabf652ab23a17.saving~", "half a frame")
+    write_file("out/frames/00000200.png", "")
+    write_file("out/frames/00000501.png", "after the end")
+    expect add_frames("--no-frames") == "0 frames, and 2 kept"
+    expect files_in_out() == before
+  })
+}
+
+test "the frames of a show that has changed aren't kept" with scenarios {
+  (path, bytes) = each(
+    ("show.txt", copy show_text.replace("4 left", "4.5 left").bytes),
+    ("show.txt", copy show_text.replace("at 1,0", "at 2,0").bytes),
+    ("show.txt", copy show_text.replace("2x2", "3x2").bytes),
+    ("art/b.png", flat_png([0, 254, 0])),
+  )
+
+  with_tool(() => {
+    expect run_command("show.txt art out --every 1").exit_code == 0
+    write_file(path, bytes)
+    expect add_frames("--to 0") == "1 frame, and 0 kept"
+    found = files_in_out()
+    expect run_command("show.txt art out --to 0").exit_code == 0
+    expect files_in_out() == found
+  })
+}
+
+test "a run that's refused keeps every file, even if its show is another" with scenarios {
+  with_tool(() => {
+    expect add_frames("--every 4") == "2 frames, and 0 kept"
+    write_file("out/frames/.00000100.png.9dfabf652ab23a17.saving~", "half a frame")
+    before = files_in_out()
+    for (cue, options, exit_code) in [
+      ("cut a.png+b.png", "", 1),
+      ("wipe a.png", "", 2),
+      ("cut d.png", "", 2),
+      ("cut a.png", "--from 9", 2),
+    ] {
+      write_file("show.txt", "stack s 1\n0 s {cue}")
+      expect run_command("show.txt art out --keep-frames {options}").exit_code == exit_code
+      expect files_in_out() == before
+    }
+  })
+}
+
 fn dot_of(name: Name) -> Picture {
   Picture { width: 1, height: 1, rgb: [u8(40 + 25 * Int(name)), u8(140 - 20 * Int(name)), 90] }
 }

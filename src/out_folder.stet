@@ -3,7 +3,7 @@ import cores
 import file_changes
 import io
 import ./bank { are_in_place, is_bank_of }
-import ./clock { Span }
+import ./clock { Span, max_ticks }
 import ./loading
 import ./picture { Picture }
 import ./playback { projector_at }
@@ -26,10 +26,11 @@ const frame_digits = 8
 
 fn frame_name(at: Size) -> Text { "{at.zero_pad(frame_digits)}.png" }
 
-fn is_frame_name(name: Str) -> Bool {
-  name.strip_suffix(".png") is some(stem)
-    and stem.size == frame_digits
-    and stem.bytes.all(byte => byte.is_digit())
+// Returns none if the name isn't a frame's.
+fn frame_tick(name: Str) -> Size? {
+  stem = try name.strip_suffix(".png")
+  if stem.size != frame_digits { return none }
+  Size.of(try stem.parse_digits(10))
 }
 
 // Whether writing a show to `out` could replace or remove this file. An input may be a pipe, which
@@ -44,29 +45,56 @@ pub fn is_output(path: Path, out: Path) -> Bool fails io.Error {
 // The ticks that get a preview frame.
 pub data Frames { first: Size, step: Span, count: Size }
 
+fn Frames.has(self, at: Size) -> Bool {
+  at >= @first and (at - @first) % @step == 0 and (at - @first) / @step < @count
+}
+
+// Returns how many earlier frames stayed, apart from those that were drawn again.
+//
 // The old track goes first and the new one comes last, so a track is never found beside the loading
 // lists of another show. The stamp changes once the old frames are gone for good, and before any
 // new one is drawn, so it's true however the run ends.
-pub fn write(out: Path, show: Show, slides: [Picture], frames: Frames) fails io.Error {
+pub fn write(out: Path, show: Show, slides: [Picture], frames: Frames, keep_frames: Bool) -> Size
+    fails io.Error {
   // The crash simulation wouldn't notice if the removal weren't synced.
   claim before io.save(_, _, _) { io.remove(track_file(out), durable: true) returned _ }
 
   io.make_folders(frames_folder(out))
   _lock = io.lock("{out}/")
+  show_stamp = stamp.of(show, slides)
+  staying: List<Size> = if keep_frames { frames_of_show(out, show, show_stamp) } else { [] }
   io.remove(track_file(out))
-  remove_frames(frames_folder(out))
+  remove_frames(frames_folder(out), Set.of(staying))
   io.sync(frames_folder(out))
-  io.save(stamp_file(out), stamp.of(show, slides))
+  io.save(stamp_file(out), show_stamp)
   write_frames(frames_folder(out), show, slides, frames)
   io.save(loading_file(out), loading.lists(show))
   io.save(track_file(out), show.track_bytes)
+  staying.count(at => not frames.has(at))
 }
 
-// Removes the frames of earlier runs, even those that were only half written.
-fn remove_frames(folder: Path) fails io.Error {
+// Returns the ticks of the frames in `out` that are this show's, in order.
+fn frames_of_show(out: Path, show: Show, show_stamp: Str) -> List<Size> fails io.Error {
+  if read_if_there(stamp_file(out)) != show_stamp.bytes { return [] }
+
+  last = if show.board.loops() { max_ticks } else { show.board.end }
+  io.list(frames_folder(out))
+    .filter(entry => entry.stat.kind == :file and entry.stat.size > 0)
+    .filter_map(entry => frame_tick(entry.name))
+    .filter(at => at <= last)
+}
+
+fn read_if_there(path: Path) -> List<u8>? fails io.Error {
+  io.read(path) catch io.Error { reason: :missing, .. } { return none }
+}
+
+// Removes the other frames of earlier runs, even those that were only half written.
+fn remove_frames(folder: Path, staying: Set<Size>) fails io.Error {
   _ = file_changes.remove_temps(folder)
   for name in io.list_names(folder) {
-    if is_frame_name(name) { io.remove("{folder}/{name}", durable: false) }
+    if frame_tick(name) is some(at) and not staying.has(at) {
+      io.remove("{folder}/{name}", durable: false)
+    }
   }
 }
 

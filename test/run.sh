@@ -12,6 +12,17 @@ END
 grep -q '2  windows.png' out/loading.txt
 test "$(ls out/frames | wc -l)" -eq 381
 
+# A close look is added to a coarse preview.
+"$PROGRAM" "$demo/mill-valley.txt" "$demo/pictures" pieces --every 1 > printed
+test "$(tail -n 1 printed)" = 'preview: 39 frames'
+"$PROGRAM" "$demo/mill-valley.txt" "$demo/pictures" pieces \
+  --keep-frames --from 17.7 --to 18.3 --every 0.01 > printed
+test "$(tail -n 1 printed)" = 'preview: 61 frames, and 38 kept'
+test "$(ls -A pieces/frames | wc -l)" -eq 99
+for file in cues.bin loading.txt frames/00001700.png frames/00001810.png; do
+  cmp "out/$file" "pieces/$file"
+done
+
 # With one projector fewer, the sails can't turn.
 sed 's/^stack sails  3/stack sails  2/' "$demo/mill-valley.txt" > short.txt
 code=0
@@ -42,3 +53,4 @@ code=0
 test "$code" -eq 3
 
 "$PROGRAM" --help | grep -q usage
+"$PROGRAM" --help | grep -q -e --keep-frames
