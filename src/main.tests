@@ -470,6 +470,46 @@ test "the frames of a show that has changed aren't kept" with scenarios {
   })
 }
 
+// Leaves OUT as a build from before the stamp would have.
+fn remove_stamp() {
+  expect main_host().edit_disk(disk => disk.files.swap_remove("out/.preview-stamp")) is not none
+}
+
+test "a folder with no stamp keeps its frames, and gets one" with scenarios {
+  with_tool(() => {
+    write_file("show.txt", looping_show("8"))
+    expect run_command("show.txt art out --every 0.04 --to 10.4").exit_code == 0
+    before = files_in_out()
+    remove_stamp()
+    expect add_frames("--to 0") == "1 frame, and 260 kept"
+    expect files_in_out() == before
+  })
+}
+
+test "a folder with no stamp loses the frames that are wrong" with scenarios {
+  with_tool(() => {
+    expect run_command("show.txt art out --every 1").exit_code == 0
+    remove_stamp()
+    write_file("art/c.png", flat_png([0, 0, 254]))
+    expect add_frames("--no-frames") == "0 frames, and 4 kept"
+    found = files_in_out()
+    expect run_command("show.txt art out --every 1 --to 3").exit_code == 0
+    expect files_in_out() == found
+  })
+}
+
+test "frames beside another show's track aren't kept, whatever the stamp says" with scenarios {
+  with_tool(() => {
+    expect run_command("show.txt art out --no-frames").exit_code == 0
+    stale = read_file("out/.preview-stamp") else panic("there's no stamp")
+    expect run_command("other.txt art out --every 1").exit_code == 0
+    if each(true, false) { write_file("out/.preview-stamp", stale) } else { remove_stamp() }
+
+    expect add_frames("--no-frames") == "0 frames, and 0 kept"
+    expect screen_at(0) is none
+  })
+}
+
 test "a run that's refused keeps every file, even if its show is another" with scenarios {
   with_tool(() => {
     expect add_frames("--every 4") == "2 frames, and 0 kept"

@@ -2,7 +2,7 @@
 import cores
 import file_changes
 import io
-import ./bank { are_in_place, is_bank_of }
+import ./bank { Bank, are_in_place, is_bank_of }
 import ./clock { Span, max_ticks }
 import ./loading
 import ./picture { Picture }
@@ -62,7 +62,7 @@ pub fn write(out: Path, show: Show, slides: [Picture], frames: Frames, keep_fram
   io.make_folders(frames_folder(out))
   _lock = io.lock("{out}/")
   show_stamp = stamp.of(show, slides)
-  staying: List<Size> = if keep_frames { frames_of_show(out, show, show_stamp) } else { [] }
+  staying: List<Size> = if keep_frames { frames_of_show(out, show, slides, show_stamp) } else { [] }
   io.remove(track_file(out))
   remove_frames(frames_folder(out), Set.of(staying))
   io.sync(frames_folder(out))
@@ -74,14 +74,42 @@ pub fn write(out: Path, show: Show, slides: [Picture], frames: Frames, keep_fram
 }
 
 // Returns the ticks of the frames in `out` that are this show's, in order.
-fn frames_of_show(out: Path, show: Show, show_stamp: Str) -> List<Size> fails io.Error {
-  if read_if_there(stamp_file(out)) != show_stamp.bytes { return [] }
+fn frames_of_show(out: Path, show: Show, slides: [Picture], show_stamp: Str) -> List<Size>
+    fails io.Error {
+  found_stamp = read_if_there(stamp_file(out))
+  if found_stamp is some(bytes) and bytes != show_stamp.bytes { return [] }
+
+  // Builds from before the stamp don't update it. An interrupted run leaves no track.
+  if read_if_there(track_file(out)) is some(bytes) and bytes != show.track_bytes { return [] }
 
   last = if show.board.loops() { max_ticks } else { show.board.end }
-  io.list(frames_folder(out))
+  ticks = io.list(frames_folder(out))
     .filter(entry => entry.stat.kind == :file and entry.stat.size > 0)
     .filter_map(entry => frame_tick(entry.name))
     .filter(at => at <= last)
+
+  if found_stamp is none { matching_frames(frames_folder(out), show, slides, ticks) } else { ticks }
+}
+
+// Returns those of the ticks, which are in order, whose files are just what the show would draw.
+fn matching_frames(folder: Path, show: Show, slides: [Picture], ticks: [Size]) -> List<Size>
+    fails io.Error {
+  var bank = show.bank(), matching = List<Size>()
+  for batch in ticks.chunks(batch_size) {
+    var snapshots = List<Snapshot>()
+    for at in batch { snapshots.push(snapshot_at(edit bank, at)) }
+
+    are_right = cores.map(snapshots, snapshot => {
+      file = png_write.encode(preview.draw(show.board, slides, snapshot))
+      io.read("{folder}/{frame_name(snapshot.at)}") == file
+    })
+
+    for index, at in batch {
+      if are_right[index] { matching.push(at) }
+    }
+  }
+
+  matching
 }
 
 fn read_if_there(path: Path) -> List<u8>? fails io.Error {
@@ -99,10 +127,18 @@ fn remove_frames(folder: Path, staying: Set<Size>) fails io.Error {
 }
 
 // The bank has to be run in order, and then a batch of its moments is drawn on all cores.
+const batch_size = 256
+
+inline fn snapshot_at(edit bank: Bank, at: Size) -> Snapshot {
+  proved require bank.is_on_track()
+
+  bank.run_through(at) catch refusal { panic("a rehearsed track was refused: {refusal}") }
+  Snapshot { at, stations: bank.stations }
+}
+
 fn write_frames(folder: Path, show: Show, slides: [Picture], frames: Frames) fails io.Error {
   claim before preview.draw(_, _, snapshot) { is_moment_of(snapshot, show) }
 
-  batch_size = 256
   var bank = show.bank()
   for start in 0..frames.count by batch_size {
     var snapshots = List<Snapshot>()
@@ -110,9 +146,7 @@ fn write_frames(folder: Path, show: Show, slides: [Picture], frames: Frames) fai
       invariant bank.next_tick <= frames.first + index * frames.step
       invariant every snapshot in snapshots { is_moment_of(snapshot, show) }
 
-      at = frames.first + index * frames.step
-      bank.run_through(at) catch refusal { panic("a rehearsed track was refused: {refusal}") }
-      snapshots.push(Snapshot { at, stations: bank.stations })
+      snapshots.push(snapshot_at(edit bank, frames.first + index * frames.step))
     }
 
     _ = cores.map(snapshots, snapshot => {
