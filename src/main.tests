@@ -528,6 +528,104 @@ test "a run that's refused keeps every file, even if its show is another" with s
   })
 }
 
+type Seconds = Int where 0 <= it <= 5
+type Pace = Int where 1 <= it <= 3
+data Run { keep: Bool, no_frames: Bool, from: Seconds, span: Seconds, pace: Pace }
+type Change = run(Run) | retouch
+type Changes = List<Change> where it.size <= 6
+
+fn frames_in_out() -> List<(Text, List<u8>)> {
+  files_in_out().filter(file => file.0.starts_with("out/frames/"))
+}
+
+// Two pictures for a.png, which is in every frame. The track and the lists don't tell them apart.
+fn paint(is_retouched: Bool) {
+  write_file("art/a.png", flat_png([255, 0, if is_retouched { 255 } else { 0 }]))
+}
+
+// The frame for each second of the show, as a run without the option draws it.
+fn fresh_frames(is_retouched: Bool) -> List<(Text, List<u8>)> {
+  paint(is_retouched)
+  expect run_command("show.txt art out --every 1").exit_code == 0
+  frames_in_out()
+}
+
+test "the folder and the counts agree with a plain list of times" (changes: Changes)
+    with scenarios {
+  set_time_limit(120s)
+  with_tool(() => {
+    retouched = fresh_frames(true)
+    plain = fresh_frames(false)
+    var times = List.filled_by(6, second => second), is_retouched = false, was_retouched = false
+    for change in changes {
+      :run(run) = change else {
+        is_retouched = not is_retouched
+        paint(is_retouched)
+        continue
+      }
+
+      var drawn = List<Int>()
+      if not run.no_frames {
+        for second in run.from..=min(run.from + run.span, 5) by run.pace { drawn.push(second) }
+      }
+
+      kept = times.filter(at => run.keep and is_retouched == was_retouched and not drawn.has(at))
+      times = (drawn + kept).sorted()
+      was_retouched = is_retouched
+
+      var options = "--from {run.from} --to {run.from + run.span} --every {run.pace}"
+      var ending = "preview: {drawn.size.with_noun("frame", "frames")}"
+      if run.no_frames { options.add(" --no-frames") }
+      if run.keep {
+        options.add(" --keep-frames")
+        ending.add(", and {kept.size} kept")
+      }
+
+      expect run_command("show.txt art out {options}").stdout.ends_with("{ending}\n")
+      expect frames_in_out()
+        == times.map(at => if is_retouched { retouched[at] } else { plain[at] })
+    }
+  })
+}
+
+test "two runs that keep frames act as if one came after the other" with scenarios {
+  second = each("show.txt art out --every 5", "other.txt art out --to 0")
+  with_tool(() => {
+    expect run_command("show.txt art out --from 1 --to 1").exit_code == 0
+    check_concurrent("show.txt art out --every 4 --keep-frames", "{second} --keep-frames")
+  })
+}
+
+test "whatever fails, a run that keeps frames loses none" with scenarios {
+  with_tool(() => {
+    before = fresh_frames(false)
+
+    // NOTES.md doesn't promise that frames outlast a power cut.
+    _ = simulate(
+      except: [:power_loss],
+      () => run_command("show.txt art out --keep-frames --every 4"),
+    )
+    expect add_frames("--no-frames") == "0 frames, and 6 kept"
+    expect frames_in_out() == before
+  })
+}
+
+test "whatever fails as the show changes, no frame of the other show is kept" with scenarios {
+  goes_back = each(true, false)
+  with_tool(() => {
+    retouched = fresh_frames(true)
+    plain = fresh_frames(false)
+    paint(true)
+    _ = simulate(() => run_command("show.txt art out --keep-frames --every 4"))
+
+    paint(not goes_back)
+    counts = add_frames("--no-frames")
+    found = frames_in_out()
+    expect counts == "0 frames, and {found.size} kept"
+    expect found.all(frame => not (if goes_back { retouched } else { plain }).has(frame))
+  })
+}
+
 fn dot_of(name: Name) -> Picture {
   Picture { width: 1, height: 1, rgb: [u8(40 + 25 * Int(name)), u8(140 - 20 * Int(name)), 90] }
 }
