@@ -46,6 +46,8 @@ pub fn is_output(path: Path, out: Path) -> Bool fails io.Error {
 pub data Frames { first: Size, step: Span, count: Size }
 
 fn Frames.has(self, at: Size) -> Bool {
+  claim result == any index in 0..@count { at == @first + index * @step }
+
   at >= @first and (at - @first) % @step == 0 and (at - @first) / @step < @count
 }
 
@@ -58,6 +60,11 @@ pub fn write(out: Path, show: Show, slides: [Picture], frames: Frames, keep_fram
     fails io.Error {
   // The crash simulation wouldn't notice if the removal weren't synced.
   claim before io.save(_, _, _) { io.remove(track_file(out), durable: true) returned _ }
+
+  // The steps that keep the stamp true.
+  claim before io.sync(_) { remove_frames(folder: frames_folder(out)) returned _ }
+  claim before io.save(_, _, _) { io.sync(frames_folder(out)) returned _ }
+  claim before write_frames(_, _, _, _) { io.save(stamp_file(out), _, durable: true) returned _ }
 
   io.make_folders(frames_folder(out))
   _lock = io.lock("{out}/")
