@@ -20,6 +20,7 @@ and writes these in tmp/show:
 - **frames/** has a PNG for every tenth of a second, so 00001810.png is 0:18.10. Below the screen is
   each projector, with its slot's number. A lamp is dull red while it's on but unseen, and brighter
   if it glows at all. A tray is blue while it moves.
+- **.preview-stamp** says which show the frames are of.
 
 `--every`, `--from` and `--to` choose the frames, and `--no-frames` leaves them out. To see every tick
 of the windmill's first quick turn:
@@ -30,6 +31,21 @@ It exits with 1 if the show doesn't fit, 2 for a bad storyboard, picture or opti
 write. With only two projectors for its sails, the demo gets
 
     slideshow: line 25: the cue at 0:16.90 doesn't fit on sails: no projector can have sails-3.png ready until 0:18.25
+
+## Building up a preview
+
+Each run starts the preview afresh, unless it has `--keep-frames`. Then it draws its own frames as
+usual, and the show's other frames stay, whether or not their runs had the option.
+
+    tmp/slideshow demo/mill-valley.txt demo/pictures tmp/show --every 1
+    tmp/slideshow demo/mill-valley.txt demo/pictures tmp/show --keep-frames --from 17.7 --to 18.3 --every 0.01
+
+The first run draws 39 frames. The second draws 0:18.00 again, so it leaves 99, and prints
+
+    preview: 61 frames, and 38 kept
+
+If the cues, the equipment or a picture have changed since, the earlier frames are of another show.
+They're removed, and it says `0 kept`. NOTES.md says just what counts as a change.
 
 ## The storyboard
 
@@ -95,8 +111,8 @@ a real one.
   home, with no pause once it may move. It's at rest when the track starts again.
 - A loop is refused just when a projector wouldn't be at rest by then. The report has the last to come
   to rest, the lowest in a tie, and the time that it needs. A loop that's accepted keeps its time.
-- Each preview frame is drawn from the projectors as the track leaves them in that frame's tick.
-  The drawing itself is only tested, and so are the choice of ticks and the frames' names.
+- Each frame that a run saves is drawn from the projectors as the track leaves them in that frame's
+  tick. The drawing itself is only tested, and so are the choice of ticks and the frames' names.
 
 **Proved,** for any file: the readers of storyboards and PNG files never panic, and always finish.
 That leaves out running out of memory, and a small file can ask for gigabytes.
@@ -126,7 +142,13 @@ refused, and every projector has the same slot and the same glow as it had one s
   against the same sum in floating point.
 - After a crash or a disk error, a cue track is only found beside its own loading lists. Only the
   first step is proved: the old track is removed, and that's synced, before anything is saved.
-- After a crash or a disk error, the next run leaves just its own files. A power cut can lose frames.
+- After a crash or a disk error, the next run without `--keep-frames` leaves just its own files. A
+  power cut can lose frames.
+- `--keep-frames` keeps the show's own frames and no others, and its two counts add up to the frames in
+  the folder. Series of runs are compared with a plain list of times. Shows are told apart by a 64-bit
+  hash.
+- After a crash or a disk error, `--keep-frames` still keeps no frame of another show. Only the order
+  of the steps is proved: frames are cleared away, that's synced, a stamp is saved, and then it draws.
 
 ## Size and speed
 
@@ -136,6 +158,9 @@ kept in memory at the size of a slide, and each cue or step of an animation take
 
 To preview a later showing, it plays all those before it. The demo takes about a second to get to the
 hundredth hour.
+
+Keeping 300,000 frames takes under two seconds and 60 MB. In a folder from before `--keep-frames`, which
+has no stamp, the first such run checks the frames, and that takes about as long as drawing them.
 
 Dissolves take a few bytes of track a second, and an animation takes a few bytes in all. But
 animations that run at once, and seldom fall into step, take 2 or 3 bytes for every step.

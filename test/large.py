@@ -84,6 +84,24 @@ def check_all_day():
         assert read_screen(35_820_200 + 600 * turn) == [b"".join(row) for row in zip(*pictures)], turn
 
 
+def check_pieces():
+    """Thousands of frames stay untouched, up to the last tick on the clock, even with no stamp."""
+    lines = ["stack s 1", "0 s cut 0.png", "5 s cut black", "10 loop"]
+    assert "preview: 3,600 frames\n" in run(lines, "--to", "99:59:59.99", "--every", "100").stdout
+    before = {entry.name: entry.stat() for entry in os.scandir("out/frames")}
+
+    result = run(lines, "--keep-frames", "--from", "99:59:59.99", "--to", "99:59:59.99")
+    assert "preview: 1 frame, and 3,600 kept\n" in result.stdout, result
+    os.remove("out/.preview-stamp")
+    result = run(lines, "--keep-frames", "--no-frames")
+    assert "preview: 0 frames, and 3,601 kept\n" in result.stdout, result
+
+    assert sorted(os.listdir("out/frames")) == sorted(before) + ["35999999.png"]
+    for name, old in before.items():
+        new = os.stat(f"out/frames/{name}")
+        assert (new.st_ino, new.st_mtime_ns) == (old.st_ino, old.st_mtime_ns), name
+
+
 def check_longest_show():
     """An animation runs for as long as the clock can count, and its last step is still on time."""
     result = run(["stack s 3", "0.99 s animate 1 x119999 0.png 1.png 2.png"], "--from", "99:59:57.98")
@@ -94,4 +112,5 @@ def check_longest_show():
 os.mkdir("art")
 check_full_trays()
 check_all_day()
+check_pieces()
 check_longest_show()
