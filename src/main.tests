@@ -611,6 +611,7 @@ test "whatever fails, a run that keeps frames loses none" with scenarios {
 }
 
 test "whatever fails as the show changes, no frame of the other show is kept" with scenarios {
+  set_time_limit(120s)
   goes_back = each(true, false)
   with_tool(() => {
     retouched = fresh_frames(true)
