@@ -100,19 +100,24 @@ a real one.
   It only goes backward, or to an empty slot, on a command to go home.
 - It never has to refuse the planner's orders, which always wait for the afterglow, the travel and the
   warmup. No tray gets more slides than it holds.
-- Each cue puts its slides in the gates and sends their lamps to its levels, and the other lamps to
-  black. Every fade starts at exactly the time of a cue for its stack, and has that cue's length.
-- A cue is *impossible* if it cuts into the one before it, or if more pictures need a projector at its
-  time than its stack has. No show with such a cue is accepted, and none comes before the cue that's
-  reported. The reported cue is itself impossible, unless the report is of full trays.
-- Full trays are reported only if no tray, as the planner has loaded them, can take the slide, and
-  one whose lamp is out has no slot left. Another loading may still fit (rule 4).
+- Every fade starts at exactly the time of a cue for its stack, and has that cue's length.
+- As the planner books each cue, its slides are in the gates at its levels, and the stack's other lamps
+  are sent to black.
+- No show with an *impossible* cue is accepted. That's one that cuts into the cue before it on its
+  stack, or needs more projectors than the stack has. It needs one for each picture in its scene, and one
+  for each that went out too recently for a change of slide.
+- The first impossible cue is the one that's reported, unless trays are full before it.
+- Full trays are reported only if no projector can take the slide, and one whose lamp is out or fading
+  out has no slot left. That's in the planner's own loading, and another may still fit (rule 4).
 - In a loop, each projector gets the orders that it would with `end`, and then takes the shorter way
   home, with no pause once it may move. It's at rest when the track starts again.
-- A loop is refused just when a projector wouldn't be at rest by then. The report has the last to come
-  to rest, the lowest in a tie, and the time that it needs. A loop that's accepted keeps its time.
-- Each frame that a run saves is drawn from the projectors as the track leaves them in that frame's
-  tick. The drawing itself is only tested, and so are the choice of ticks and the frames' names.
+- A loop is refused as too soon just when a projector wouldn't be at rest by then. The planner picks the
+  last to come to rest, the lowest in a tie, and the time that it needs. A loop is never put off.
+- Each new frame is drawn from the projectors as the track leaves them at that frame's time. The
+  drawing itself is only tested, and so are the choice of times, the frames' names and which are kept.
+
+The proofs about the planner stop at its plan. That the plan is rightly turned into loaded trays and a
+track is checked on every run or tested, as below.
 
 **Proved,** for any file: the readers of storyboards and PNG files never panic, and always finish.
 That leaves out running out of memory, and a small file can ask for gigabytes.
@@ -146,7 +151,8 @@ refused, and every projector has the same slot and the same glow as it had one s
   power cut can lose frames.
 - `--keep-frames` keeps the show's own frames and no others, and its two counts add up to the frames in
   the folder. Series of runs are compared with a plain list of times. Shows are told apart by a 64-bit
-  hash.
+  hash. If that matches, the frames aren't read, so a damaged one is kept. Some edits that leave the
+  show the same still cost all of its frames (REVIEWS.md).
 - After a crash or a disk error, `--keep-frames` still keeps no frame of another show. Only the order
   of the steps is proved: frames are cleared away, that's synced, a stamp is saved, and then it draws.
 
