@@ -470,6 +470,58 @@ test "the frames of a show that has changed aren't kept" with scenarios {
   })
 }
 
+const two_stacks = """
+  slide 2x2
+  stack left 2
+  stack right 2 at 1,0
+  0 left cut a.png
+  0 right cut b.png
+  2 right cut a.png
+  4 left cut c.png
+  5 end
+  """
+
+// Edits `two_stacks` in each of two ways that leave it the same show.
+fn reword_show() {
+  (before, after) = each(
+    ("0 left cut a.png\n0 right cut b.png", "0 right cut b.png\n0 left cut a.png"),
+    ("right cut a.png", "right cut copy.png"),
+  )
+
+  expect two_stacks.contains(before)
+  write_file("art/copy.png", flat_png([255, 0, 0]))
+  write_file("show.txt", two_stacks.replace(before, after))
+}
+
+test "frames are kept when lines are swapped, or a stack gets a copy of a picture" with scenarios {
+  with_tool(() => {
+    write_file("show.txt", two_stacks)
+    expect run_command("show.txt art out --every 1").exit_code == 0
+    before = frames_in_out()
+    reword_show()
+    expect add_frames("--to 0") == "1 frame, and 5 kept"
+    expect frames_in_out() == before
+  })
+}
+
+// Leaves OUT as the builds with the first form of stamp did, which one of them wrote for this show.
+fn write_old_folder() {
+  write_file("show.txt", two_stacks)
+  expect run_command("show.txt art out --every 1").exit_code == 0
+  write_file("out/.preview-stamp", "4e9e64fa5e87decf\n")
+}
+
+test "a folder with the first form of stamp keeps its frames through the same edits"
+    with scenarios {
+  with_tool(() => {
+    write_old_folder()
+    before = frames_in_out()
+    reword_show()
+    expect add_frames("--to 0") == "1 frame, and 5 kept"
+    expect frames_in_out() == before
+  })
+}
+
 // Leaves OUT as a build from before the stamp would have.
 fn remove_stamp() {
   expect main_host().edit_disk(disk => disk.files.swap_remove("out/.preview-stamp")) is not none
