@@ -1,8 +1,11 @@
+import random
 import ./homing
 import ./planner
 import ./rehearsal
+import ./sketches { Drawn, Name, Sketch }
 import ./storyboard
 import ./track
+import ./clock
 
 // No tray moves, so the track doesn't depend on the travel or the afterglow.
 const show_text = """
@@ -68,4 +71,53 @@ test "the stamp stays through comments, new names, and a tray size that's never 
 
   expect show_text.contains(before)
   expect stamp_of(show_text.replace(before, after)) == stamp_of(show_text)
+}
+
+// Writes a sketch out in one of its many wordings. Lines at one time come in any order, and each
+// stack may have its own copy of a picture, such as a-2 for a.
+fn any_wording(sketch: Sketch, edit rng: random.Rng) -> Text {
+  lines = sketch.storyboard_text().lines().map(line => "{line}\n")
+  var cues = copy lines[sketch.first_cue_line() - 1..]
+  for stack in 0..sketch.stacks.size {
+    for name in Name.all {
+      if rng.below(2) == 0 { continue }
+      for edit cue in cues {
+        if cue.contains(" s{stack} ") { cue = cue.replace("{name.name}@", "{name.name}-{stack}@") }
+      }
+    }
+  }
+
+  rng.shuffle(edit cues)
+  cues.sort_by_int(cue => clock.parse(cue.cut(' ').0) else panic("a cue starts with its time"))
+  (lines[..sketch.first_cue_line() - 1] + cues).join("")
+}
+
+// The track, and the pixels in each slot. These are all that can differ between two wordings.
+data Contents { track: List<u8>, trays: List<List<List<u8>>> }
+
+// `shades` has the one pixel of a, b and so on.
+fn contents_and_stamp(text: Str, shades: [u8; 5]) -> (Contents, Text) {
+  board = storyboard.parse("slide 1x1\n{text}")
+  plan = planner.plan(board)
+  show = rehearsal.rehearse(board, plan.loading(), track.encode(plan.track))
+  slides = board.pictures.map(name => {
+    Picture { width: 1, height: 1, rgb: [shades[name[0] - 'a'], 0, 0] }
+  })
+
+  trays = show.loading.map(tray => tray.map(picture => copy slides[picture].rgb))
+  (Contents { track: show.track_bytes, trays }, of(show, slides))
+}
+
+test "stamps are the same just when the tracks and the pixels in each slot are" (
+  drawn: Drawn,
+  seed: u32,
+) {
+  sketch = drawn.sketch().fitted_for_loop(80)
+  var rng = random.new(seed), shades: [u8; 5] = [0, 1, 2, 3, 4]
+  (contents, stamp) = contents_and_stamp(any_wording(sketch, edit rng), shades)
+  for _ in 0..4 {
+    (other_contents, other_stamp) = contents_and_stamp(any_wording(sketch, edit rng), shades)
+    expect (other_stamp == stamp) == (other_contents == contents)
+    shades.swap(rng.below(5), rng.below(5))
+  }
 }
