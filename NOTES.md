@@ -1,9 +1,9 @@
 # Notes
 
 ## Open questions
-- What should `--keep-frames` do once the show or a picture has changed? The ticket doesn't say, and
-  the earlier frames would break rule 6. For now they all go, even those that the change didn't touch,
-  and the summary says `0 kept`. Would you rather that the run was refused?
+- In a folder with the first form of stamp (see Keeping frames), a change that alters none of the frames
+  that are there can't be told from a reworded storyboard. So those frames stay, where a changed show
+  would otherwise start afresh. They're just what the new show draws. Is that acceptable?
 
 ## Rules that must always hold
 1. A tray never moves while its lamp is visibly glowing, in either direction, or across a restart.
@@ -80,10 +80,14 @@
   those that an interrupted run had finished.
 - Every run notes which show its frames are of, in the hidden file OUT/.preview-stamp. It's the same
   show while the track, the slides in each slot, their pixels, the stacks' sizes and places, the travel,
-  warmup and afterglow, and a loop's tray size are the same. Comments and names don't count.
+  warmup and afterglow, and a loop's tray size are the same. Comments and names don't count, and nor
+  does the order of the lines. A changed show starts afresh, even in frames that the change didn't touch.
 - A frame from after the show's `end` isn't kept, and nor is an empty file.
 - A folder from before the option has no stamp. There, if the track is the same, each earlier frame is
   compared with the show, and stays if it's right. That takes about as long as drawing it, once.
+- The first form of stamp, a bare hash, also went by the order in which pictures were named. If it doesn't
+  match but the track does, the frames are compared, once. All of them stay if one is right and none is
+  another picture of the same size. Otherwise they all go.
 
 ### Limits
 - The clock and the preview's panel set these: times up to 99:59:59.99, 99 projectors in a stack, 999

@@ -151,8 +151,8 @@ refused, and every projector has the same slot and the same glow as it had one s
   power cut can lose frames.
 - `--keep-frames` keeps the show's own frames and no others, and its two counts add up to the frames in
   the folder. Series of runs are compared with a plain list of times. Shows are told apart by a 64-bit
-  hash. If that matches, the frames aren't read, so a damaged one is kept. Some edits that leave the
-  show the same still cost all of its frames (REVIEWS.md).
+  hash. If that matches, the frames aren't read, so a damaged one is kept. Drawn shows are reworded,
+  and keep their hash just when they're still the same show.
 - After a crash or a disk error, `--keep-frames` still keeps no frame of another show. Only the order
   of the steps is proved: frames are cleared away, that's synced, a stamp is saved, and then it draws.
 
@@ -166,7 +166,8 @@ To preview a later showing, it plays all those before it. The demo takes about a
 hundredth hour.
 
 Keeping 300,000 frames takes under two seconds and 60 MB. In a folder from before `--keep-frames`, which
-has no stamp, the first such run checks the frames, and that takes about as long as drawing them.
+has no stamp, the first such run checks the frames, and that takes about as long as drawing them. So it
+does if the stamp is of the first form, and no longer matches.
 
 Dissolves take a few bytes of track a second, and an animation takes a few bytes in all. But
 animations that run at once, and seldom fall into step, take 2 or 3 bytes for every step.

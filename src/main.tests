@@ -522,6 +522,38 @@ test "a folder with the first form of stamp keeps its frames through the same ed
   })
 }
 
+test "the first form of stamp is enough for a storyboard that hasn't been edited" with scenarios {
+  with_tool(() => {
+    write_old_folder()
+    for tick in 0..=5 { write_file("out/frames/00000{tick}00.png", "marked") }
+    expect add_frames("--no-frames") == "0 frames, and 6 kept"
+  })
+}
+
+test "with the first form of stamp, a file that's no frame doesn't cost the rest" with scenarios {
+  with_tool(() => {
+    write_old_folder()
+    write_file("out/frames/00000100.png", "marked")
+    write_file("out/frames/00000123.png", flat_png([1, 2, 3]))
+    reword_show()
+    expect add_frames("--no-frames") == "0 frames, and 7 kept"
+  })
+}
+
+test "with the first form of stamp, a changed show starts afresh" with scenarios {
+  (path, bytes) = each(
+    ("art/c.png", flat_png([0, 0, 254])),  // It's only in the last two frames.
+    ("show.txt", copy two_stacks.replace("2x2", "2x3").bytes),
+  )
+
+  with_tool(() => {
+    write_old_folder()
+    write_file(path, bytes)
+    expect add_frames("--no-frames") == "0 frames, and 0 kept"
+    expect frames_in_out().is_empty()
+  })
+}
+
 // Leaves OUT as a build from before the stamp would have.
 fn remove_stamp() {
   expect main_host().edit_disk(disk => disk.files.swap_remove("out/.preview-stamp")) is not none

@@ -7,6 +7,7 @@ import ./clock { Span, max_ticks }
 import ./loading
 import ./picture { Picture }
 import ./playback { projector_at }
+import ./png_read
 import ./png_write
 import ./preview { Snapshot }
 import ./rehearsal { Show }
@@ -84,18 +85,26 @@ pub fn write(out: Path, show: Show, slides: [Picture], frames: Frames, keep_fram
 fn frames_of_show(out: Path, show: Show, slides: [Picture], show_stamp: Str) -> List<Size>
     fails io.Error {
   found_stamp = read_if_there(stamp_file(out))
-  if found_stamp is some(bytes) and bytes != show_stamp.bytes { return [] }
+  if found_stamp is some(bytes) and bytes != show_stamp.bytes and not stamp.is_first_form(bytes) {
+    return []
+  }
 
   // Builds from before the stamp don't update it. An interrupted run leaves no track.
   if read_if_there(track_file(out)) is some(bytes) and bytes != show.track_bytes { return [] }
 
+  folder = frames_folder(out)
   last = if show.board.loops() { max_ticks } else { show.board.end }
-  ticks = io.list(frames_folder(out))
+  ticks = io.list(folder)
     .filter(entry => entry.stat.kind == :file and entry.stat.size > 0)
     .filter_map(entry => frame_tick(entry.name))
     .filter(at => at <= last)
 
-  if found_stamp is none { matching_frames(frames_folder(out), show, slides, ticks) } else { ticks }
+  found = found_stamp else return matching_frames(folder, show, slides, ticks)
+  is_same_show = found == show_stamp.bytes
+    or found == stamp.first_form_of(show, slides).bytes
+    or look_like_show(folder, show, slides, ticks)
+
+  if is_same_show { ticks } else { [] }
 }
 
 // Returns those of the ticks, which are in order, whose files are just what the show would draw.
@@ -103,20 +112,60 @@ fn matching_frames(folder: Path, show: Show, slides: [Picture], ticks: [Size]) -
     fails io.Error {
   var bank = show.bank(), matching = List<Size>()
   for batch in ticks.chunks(batch_size) {
-    var snapshots = List<Snapshot>()
-    for at in batch { snapshots.push(snapshot_at(edit bank, at)) }
-
-    are_right = cores.map(snapshots, snapshot => {
-      file = png_write.encode(preview.draw(show.board, slides, snapshot))
-      io.read("{folder}/{frame_name(snapshot.at)}") == file
-    })
-
-    for index, at in batch {
-      if are_right[index] { matching.push(at) }
+    for index, likeness in compare_frames(folder, show, slides, batch, edit bank) {
+      if likeness == :same { matching.push(batch[index]) }
     }
   }
 
   matching
+}
+
+// Whether frames that are all of one show are of this one, going by what they look like.
+fn look_like_show(folder: Path, show: Show, slides: [Picture], ticks: [Size]) -> Bool
+    fails io.Error {
+  var bank = show.bank(), has_match = false
+  for batch in ticks.chunks(batch_size) {
+    likenesses = compare_frames(folder, show, slides, batch, edit bank)
+    if likenesses.has(:different) { return false }
+    has_match = has_match or likenesses.has(:same)
+  }
+
+  has_match
+}
+
+// How a file compares with the frame that the show would draw.
+type Likeness =
+  | same
+  | different  // it's another picture of that size
+  | unclear    // it's damaged, of another size, or saved by another program
+
+fn compare_frames(
+  folder: Path,
+  show: Show,
+  slides: [Picture],
+  batch: [Size],
+  edit bank: Bank,
+) -> List<Likeness> fails io.Error {
+  proved require bank.is_on_track()
+
+  claim bank.is_on_track()
+
+  var snapshots = List<Snapshot>()
+  for at in batch { snapshots.push(snapshot_at(edit bank, at)) }
+
+  cores.map(snapshots, snapshot => {
+    likeness_of(
+      io.read("{folder}/{frame_name(snapshot.at)}"),
+      preview.draw(show.board, slides, snapshot),
+    )
+  })
+}
+
+fn likeness_of(file: [u8], frame: Picture) -> Likeness {
+  if file == png_write.encode(frame) { return :same }
+  found = png_read.decode(file) catch _ { return :unclear }
+  is_same_size = found.width == frame.width and found.height == frame.height
+  if is_same_size and found.rgb != frame.rgb { :different } else { :unclear }
 }
 
 fn read_if_there(path: Path) -> List<u8>? fails io.Error {

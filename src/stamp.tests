@@ -24,13 +24,14 @@ const show_text = """
   9 end
   """
 
-// All the slides are black, but for the last byte of the last one.
+// The slides are black, but for a first byte that tells them apart and the last byte of the last.
 fn stamp_of(text: Str, last_byte: u8 = 0) -> Text {
   board = storyboard.parse(text)
   var plan = planner.plan(board)
   if board.loops() { plan.track = homing.looping_track(board, plan) }
 
   var slides = board.pictures.map(_ => Picture.black(board.slide_width, board.slide_height))
+  for index, edit slide in slides { slide.set(0, 0, [u8(index), 0, 0]) }
   slides[slides.size - 1].set(board.slide_width - 1, board.slide_height - 1, [0, 0, last_byte])
   of(rehearsal.rehearse(board, plan.loading(), track.encode(plan.track)), slides)
 }
