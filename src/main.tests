@@ -326,6 +326,16 @@ test "an input is never written over" with scenarios {
   })
 }
 
+test "an OUT that ends in /. is the folder itself" with scenarios {
+  with_tool(() => {
+    write_file("show.txt", "stack s 1\n0 s cut black\n5 end\n")
+    expect run_command("show.txt art new/. --every 1")
+      == CommandResult { stdout: "{black_summary}6 frames\n" }
+    expect run_command("show.txt art new --keep-frames --no-frames")
+      == CommandResult { stdout: "{black_summary}0 frames, and 6 kept\n" }
+  })
+}
+
 test "output that can't be written exits with 3" with scenarios {
   with_tool(() => { expect run_command("show.txt art other.txt").exit_code == 3 })
 }
