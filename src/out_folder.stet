@@ -68,7 +68,7 @@ pub fn write(out: Path, show: Show, slides: [Picture], frames: Frames, keep_fram
   claim before write_frames(_, _, _, _) { io.save(stamp_file(out), _, durable: true) returned _ }
 
   io.make_folders(frames_folder(out))
-  _lock = io.lock("{out}/")
+  _lock = io.Folder.open_to_edit(out).lock()
   show_stamp = stamp.of(show, slides)
   staying: List<Size> = if keep_frames { frames_of_show(out, show, slides, show_stamp) } else { [] }
   io.remove(track_file(out))

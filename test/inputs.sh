@@ -1,5 +1,6 @@
 #!/bin/sh
-# Gives the built program, $PROGRAM, a storyboard by each way that a shell can, in an empty folder.
+# Gives the built program, $PROGRAM, a storyboard by each way that a shell can, and OUT in many
+# spellings, in an empty folder.
 set -eu
 demo=$(dirname "$0")/../demo
 
@@ -39,4 +40,19 @@ for file in out/cues.bin out/loading.txt out/frames/00000000.png; do
     grep -q 'is where the output goes' message
     cmp "$demo/mill-valley.txt" "$file"
   done
+done
+
+# However OUT is spelled, it's made, added to, and kept from writing over the storyboard.
+for out in new/ new/. new/./ new/./. new//. ./new/. "$PWD/new/."; do
+  "$PROGRAM" "$demo/mill-valley.txt" "$demo/pictures" "$out" --no-frames > printed
+  diff -r first new
+  "$PROGRAM" "$demo/mill-valley.txt" "$demo/pictures" "$out" --to 0 > printed
+  "$PROGRAM" "$demo/mill-valley.txt" "$demo/pictures" "$out" --keep-frames --from 38 > printed
+  test "$(tail -n 1 printed)" = 'preview: 1 frame, and 1 kept'
+
+  for file in new/loading.txt new/frames/00000000.png; do
+    cp "$demo/mill-valley.txt" "$file"
+    "$PROGRAM" "$file" "$demo/pictures" "$out" 2>&1 | grep -q 'is where the output goes'
+  done
+  rm -r new
 done
