@@ -1,4 +1,6 @@
 // These tests run the real main on a simulated machine.
+import io
+import sim
 import server/scenarios {
   CommandResult, check_concurrent, main_host, read_file, read_file_bytes, run_command,
   start_command, write_file,
@@ -687,6 +689,28 @@ test "two runs that keep frames act as if one came after the other" with scenari
   with_tool(() => {
     expect run_command("show.txt art out --from 1 --to 1").exit_code == 0
     check_concurrent("show.txt art out --every 4 --keep-frames", "{second} --keep-frames")
+  })
+}
+
+fn move(from: Path, to: Path) { main_host().run_function(() => io.rename(from, to)) }
+
+test "a run that's paused while OUT is replaced leaves no frame in the new one" with scenarios {
+  with_tool(() => {
+    retouched = fresh_frames(true)
+    paint(false)
+    (_, was_paused) = sim.pause_at_file_operation(
+      70,
+      1m,
+      () => run_command("show.txt art out --every 0.25"),
+      _ => {
+        move("out", "old")
+        expect fresh_frames(true) == retouched
+      },
+    )
+
+    expect was_paused is not none
+    expect add_frames("--no-frames") == "0 frames, and 6 kept"
+    expect frames_in_out() == retouched
   })
 }
 
