@@ -373,18 +373,22 @@ test "whatever fails, a track is only found beside its own loading lists" with s
   })
 }
 
-// Every file in OUT, even the hidden ones.
-fn files_in_out() -> List<(Text, List<u8>)> {
+// Every file in a folder, even the hidden ones, by its path from there.
+fn files_in(folder: Str) -> List<(Text, List<u8>)> {
   files = main_host().edit_disk(disk => disk.files.map((path, bytes) => (copy path, copy bytes)))
-  files.filter(file => file.0.starts_with("out/")).sorted()
+  files
+    .filter_map(((path, bytes)) => (copy try path.strip_prefix("{folder}/"), copy bytes))
+    .sorted()
 }
+
+fn files_in_out() -> List<(Text, List<u8>)> { files_in("out") }
 
 test "whatever fails, the next run leaves just what it would in a new folder" with scenarios {
   with_tool(() => {
     expect run_command("other.txt art out --every 4").exit_code == 0
     fresh = files_in_out()
     expect fresh.map(file => file.0)
-      == ["out/.preview-stamp", "out/cues.bin", "out/frames/00000000.png", "out/loading.txt"]
+      == [".preview-stamp", "cues.bin", "frames/00000000.png", "loading.txt"]
 
     // NOTES.md doesn't promise that frames outlast a power cut.
     _ = simulate(except: [:power_loss], () => run_command("show.txt art out --every 4"))
@@ -631,7 +635,7 @@ type Change = run(Run) | retouch
 type Changes = List<Change> where it.size <= 6
 
 fn frames_in_out() -> List<(Text, List<u8>)> {
-  files_in_out().filter(file => file.0.starts_with("out/frames/"))
+  files_in_out().filter(file => file.0.starts_with("frames/"))
 }
 
 // Two pictures for a.png, which is in every frame. The track and the lists don't tell them apart.
@@ -711,6 +715,36 @@ test "a run that's paused while OUT is replaced leaves no frame in the new one" 
     expect was_paused is not none
     expect add_frames("--no-frames") == "0 frames, and 6 kept"
     expect frames_in_out() == retouched
+  })
+}
+
+const most_file_operations = 150
+
+test "wherever a run is paused and OUT is moved, each folder has only one show" with scenarios {
+  set_time_limit(120s)
+  operation = each(1..=most_file_operations)
+  with_tool(() => {
+    expect run_command("other.txt art out --every 1").exit_code == 0
+    other = files_in_out()
+    expect run_command("show.txt art out --every 4").exit_code == 0
+    own = files_in_out()
+
+    (run, was_paused) = sim.pause_at_file_operation(
+      operation,
+      1m,
+      () => run_command("show.txt art out --keep-frames --every 4"),
+      _ => {
+        move("out", "old")
+        expect run_command("other.txt art out --every 1").exit_code == 0
+      },
+    )
+
+    if was_paused is none { return }
+    expect operation < most_file_operations  // So none was left out.
+
+    // A run that hadn't come to OUT yet begins in the new folder, and replaces its show.
+    expect run.exit_code == 0 and files_in("old") == own
+    expect files_in_out() == other or files_in_out() == own
   })
 }
 
