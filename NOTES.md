@@ -24,6 +24,8 @@
    no extra lines, and a track that plays once.
 9. The frames that a run draws and those that it keeps add up to the frames in the folder.
 10. A run that's refused leaves OUT as it was.
+11. Whenever it's paused, a run puts no frame, list or track among another show's. It finishes in the
+    folder where it began, or exits with 3.
 
 ## Other rules
 - Times are in whole hundredths of a second. A finer one is refused, and never rounded.
@@ -57,6 +59,10 @@
   with eight digits and .png. With or without it, it removes any hidden file that an interrupted run
   was saving.
 - A run is refused if an input is one of its outputs, or is in OUT/frames.
+- A run begins in OUT once it has read its inputs, and follows that folder if it's moved. If just the
+  frames are moved, it exits with 3.
+- An output may be a link to elsewhere inside OUT. One that leads out of OUT, or to OUT itself, is
+  refused with 3.
 - If several pictures are bad, any one of them may be reported.
 - If the summary can't be printed, the run exits with 3, though the show has been written.
 

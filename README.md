@@ -155,6 +155,8 @@ refused, and every projector has the same slot and the same glow as it had one s
   and keep their hash just when they're still the same show.
 - After a crash or a disk error, `--keep-frames` still keeps no frame of another show. Only the order
   of the steps is proved: frames are cleared away, that's synced, a stamp is saved, and then it draws.
+- A run that's paused while OUT is moved aside finishes in its own folder, and leaves the new one alone.
+  That's tried before each of its file operations.
 
 ## Size and speed
 

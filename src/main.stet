@@ -4,6 +4,7 @@ import cores
 import io
 import system
 import ./clock { Span, Time }
+import ./held_folder
 import ./homing
 import ./mount
 import ./out_folder { Frames }
@@ -144,7 +145,13 @@ fn run(options: Options) fails Stop {
   frames = options.frames(board)
   Schedule { show, soonest_loop } = schedule(board)
   slides = read_slides(show.board, options.pictures.path(), out)
-  count = out_folder.write(out, show, slides, frames, options.keep_frames) catch e {
+  count = out_folder.write(
+    held_folder.hold(out),
+    show,
+    slides,
+    frames,
+    options.keep_frames,
+  ) catch e {
     fail :write_failed("{e}")
   }
 

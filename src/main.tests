@@ -748,6 +748,47 @@ test "wherever a run is paused and OUT is moved, each folder has only one show" 
   })
 }
 
+test "a paused run whose frames are swapped for another show's exits with 3" with scenarios {
+  with_tool(() => {
+    expect run_command("other.txt art other --every 1").exit_code == 0
+    others = files_in("other/frames")
+    (run, _) = sim.pause_at_file_operation(
+      100,
+      1m,
+      () => run_command("show.txt art out --every 0.25"),
+      _ => {
+        move("out/frames", "aside")
+        move("other/frames", "out/frames")
+      },
+    )
+
+    expect run.exit_code == 3 and written_show() == (none, none)
+    expect files_in("out/frames") == others
+  })
+}
+
+test "a run into a folder that has a paused run's frames waits for it" with scenarios {
+  with_tool(() => {
+    expect run_command("other.txt art new --every 1").exit_code == 0
+    fresh = files_in("new")
+    (_, some(second)) = sim.pause_at_file_operation(
+      100,
+      1m,
+      () => run_command("show.txt art out --every 0.25"),
+      _ => {
+        move("new/frames", "aside")
+        move("out/frames", "new/frames")
+        process = start_command("other.txt art new --every 1")
+        expect process.wait_for_exit(5s) is none
+        process
+      },
+    ) else panic("the run wasn't paused")
+
+    expect second.wait_for_exit(1m) == 0
+    expect files_in("new") == fresh
+  })
+}
+
 test "whatever fails, a run that keeps frames loses none" with scenarios {
   with_tool(() => {
     before = fresh_frames(false)

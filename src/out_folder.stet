@@ -1,9 +1,10 @@
 // The folder that a show is written to.
 import cores
-import file_changes
+import file_trees
 import io
 import ./bank { Bank, are_in_place, is_bank_of }
 import ./clock { Span, max_ticks }
+import ./held_folder { HeldFolder, frames_name }
 import ./loading
 import ./picture { Picture }
 import ./playback { projector_at }
@@ -13,14 +14,9 @@ import ./preview { Snapshot }
 import ./rehearsal { Show }
 import ./stamp
 
-fn track_file(out: Path) -> Path { "{out}/cues.bin" }
-
-fn loading_file(out: Path) -> Path { "{out}/loading.txt" }
-
-// It says which show all the frames are of.
-fn stamp_file(out: Path) -> Path { "{out}/.preview-stamp" }
-
-fn frames_folder(out: Path) -> Path { "{out}/frames" }
+const track_name = "cues.bin"
+const loading_name = "loading.txt"
+const stamp_name = ".preview-stamp"  // It says which show all the frames are of.
 
 // A frame is named for its tick, so the names sort in order of time.
 const frame_digits = 8
@@ -37,10 +33,10 @@ fn frame_tick(name: Str) -> Size? {
 // Whether writing a show to `out` could replace or remove this file. An input may be a pipe, which
 // has no full path for `is_within` to compare.
 pub fn is_output(path: Path, out: Path) -> Bool fails io.Error {
-  io.is_same_file(path, track_file(out))
-    or io.is_same_file(path, loading_file(out))
-    or io.is_same_file(path, stamp_file(out))
-    or (io.stat(path)?.kind == :file and io.is_within(path, frames_folder(out)))
+  io.is_same_file(path, "{out}/{track_name}")
+    or io.is_same_file(path, "{out}/{loading_name}")
+    or io.is_same_file(path, "{out}/{stamp_name}")
+    or (io.stat(path)?.kind == :file and io.is_within(path, "{out}/{frames_name}"))
 }
 
 // The ticks that get a preview frame.
@@ -57,58 +53,63 @@ fn Frames.has(self, at: Size) -> Bool {
 // The old track goes first and the new one comes last, so a track is never found beside the loading
 // lists of another show. The stamp changes once the old frames are gone for good, and before any
 // new one is drawn, so it's true however the run ends.
-pub fn write(out: Path, show: Show, slides: [Picture], frames: Frames, keep_frames: Bool) -> Size
-    fails io.Error {
+pub fn write(
+  out: HeldFolder,
+  show: Show,
+  slides: [Picture],
+  frames: Frames,
+  keep_frames: Bool,
+) -> Size fails io.Error {
   // The crash simulation wouldn't notice if the removal weren't synced.
-  claim before io.save(_, _, _) { io.remove(track_file(out), durable: true) returned _ }
+  claim before io.Folder.save(_, _, _) {
+    io.Folder.remove(out.top, track_name, durable: true) returned _
+  }
 
   // The steps that keep the stamp true.
-  claim before io.sync(_) { remove_frames(folder: frames_folder(out)) returned _ }
-  claim before io.save(_, _, _) { io.sync(frames_folder(out)) returned _ }
-  claim before write_frames(_, _, _, _) { io.save(stamp_file(out), _, durable: true) returned _ }
+  claim before io.Folder.sync(_, _) { remove_frames(folder: out.frames) returned _ }
+  claim before io.Folder.save(_, _, _) { io.Folder.sync(out.frames, "") returned _ }
+  claim before write_frames(_, _, _, _) { HeldFolder.save(out, stamp_name, _) returned _ }
 
-  io.make_folders(frames_folder(out))
-  _lock = io.Folder.open_to_edit(out).lock()
   show_stamp = stamp.of(show, slides)
   staying: List<Size> = if keep_frames { frames_of_show(out, show, slides, show_stamp) } else { [] }
-  io.remove(track_file(out))
-  remove_frames(frames_folder(out), Set.of(staying))
-  io.sync(frames_folder(out))
-  io.save(stamp_file(out), show_stamp)
-  write_frames(frames_folder(out), show, slides, frames)
-  io.save(loading_file(out), loading.lists(show))
-  io.save(track_file(out), show.track_bytes)
+  out.top.remove(track_name)
+  remove_frames(out.frames, Set.of(staying))
+  out.frames.sync()
+  out.save(stamp_name, show_stamp)
+  write_frames(out.frames, show, slides, frames)
+  out.check_has_frames()
+  out.save(loading_name, loading.lists(show))
+  out.save(track_name, show.track_bytes)
   staying.count(at => not frames.has(at))
 }
 
 // Returns the ticks of the frames in `out` that are this show's, in order.
-fn frames_of_show(out: Path, show: Show, slides: [Picture], show_stamp: Str) -> List<Size>
+fn frames_of_show(out: HeldFolder, show: Show, slides: [Picture], show_stamp: Str) -> List<Size>
     fails io.Error {
-  found_stamp = read_if_there(stamp_file(out))
+  found_stamp = out.read_if_there(stamp_name)
   if found_stamp is some(bytes) and bytes != show_stamp.bytes and not stamp.is_first_form(bytes) {
     return []
   }
 
   // Builds from before the stamp don't update it. An interrupted run leaves no track.
-  if read_if_there(track_file(out)) is some(bytes) and bytes != show.track_bytes { return [] }
+  if out.read_if_there(track_name) is some(bytes) and bytes != show.track_bytes { return [] }
 
-  folder = frames_folder(out)
   last = if show.board.loops() { max_ticks } else { show.board.end }
-  ticks = io.list(folder)
+  ticks = out.frames.list()
     .filter(entry => entry.stat.kind == :file and entry.stat.size > 0)
     .filter_map(entry => frame_tick(entry.name))
     .filter(at => at <= last)
 
-  found = found_stamp else return matching_frames(folder, show, slides, ticks)
+  found = found_stamp else return matching_frames(out.frames, show, slides, ticks)
   is_same_show = found == show_stamp.bytes
     or found == stamp.first_form_of(show, slides).bytes
-    or look_like_show(folder, show, slides, ticks)
+    or look_like_show(out.frames, show, slides, ticks)
 
   if is_same_show { ticks } else { [] }
 }
 
 // Returns those of the ticks, which are in order, whose files are just what the show would draw.
-fn matching_frames(folder: Path, show: Show, slides: [Picture], ticks: [Size]) -> List<Size>
+fn matching_frames(folder: io.Folder, show: Show, slides: [Picture], ticks: [Size]) -> List<Size>
     fails io.Error {
   var bank = show.bank(), matching = List<Size>()
   for batch in ticks.chunks(batch_size) {
@@ -121,7 +122,7 @@ fn matching_frames(folder: Path, show: Show, slides: [Picture], ticks: [Size]) -
 }
 
 // Whether frames that are all of one show are of this one, going by what they look like.
-fn look_like_show(folder: Path, show: Show, slides: [Picture], ticks: [Size]) -> Bool
+fn look_like_show(folder: io.Folder, show: Show, slides: [Picture], ticks: [Size]) -> Bool
     fails io.Error {
   var bank = show.bank(), has_match = false
   for batch in ticks.chunks(batch_size) {
@@ -140,7 +141,7 @@ type Likeness =
   | unclear    // it's damaged, of another size, or saved by another program
 
 fn compare_frames(
-  folder: Path,
+  folder: io.Folder,
   show: Show,
   slides: [Picture],
   batch: [Size],
@@ -154,10 +155,7 @@ fn compare_frames(
   for at in batch { snapshots.push(snapshot_at(edit bank, at)) }
 
   cores.map(snapshots, snapshot => {
-    likeness_of(
-      io.read("{folder}/{frame_name(snapshot.at)}"),
-      preview.draw(show.board, slides, snapshot),
-    )
+    likeness_of(folder.read(frame_name(snapshot.at)), preview.draw(show.board, slides, snapshot))
   })
 }
 
@@ -168,16 +166,11 @@ fn likeness_of(file: [u8], frame: Picture) -> Likeness {
   if is_same_size and found.rgb != frame.rgb { :different } else { :unclear }
 }
 
-fn read_if_there(path: Path) -> List<u8>? fails io.Error {
-  io.read(path) catch io.Error { reason: :missing, .. } { return none }
-}
-
 // Removes the other frames of earlier runs, even those that were only half written.
-fn remove_frames(folder: Path, staying: Set<Size>) fails io.Error {
-  _ = file_changes.remove_temps(folder)
-  for name in io.list_names(folder) {
-    if frame_tick(name) is some(at) and not staying.has(at) {
-      io.remove("{folder}/{name}", durable: false)
+fn remove_frames(folder: io.Folder, staying: Set<Size>) fails io.Error {
+  for name in folder.list_names() {
+    if file_trees.is_unfinished(name) or (frame_tick(name) is some(at) and not staying.has(at)) {
+      folder.remove(name, durable: false)
     }
   }
 }
@@ -192,7 +185,7 @@ inline fn snapshot_at(edit bank: Bank, at: Size) -> Snapshot {
   Snapshot { at, stations: bank.stations }
 }
 
-fn write_frames(folder: Path, show: Show, slides: [Picture], frames: Frames) fails io.Error {
+fn write_frames(folder: io.Folder, show: Show, slides: [Picture], frames: Frames) fails io.Error {
   claim before preview.draw(_, _, snapshot) { is_moment_of(snapshot, show) }
 
   var bank = show.bank()
@@ -207,7 +200,7 @@ fn write_frames(folder: Path, show: Show, slides: [Picture], frames: Frames) fai
 
     _ = cores.map(snapshots, snapshot => {
       file = png_write.encode(preview.draw(show.board, slides, snapshot))
-      io.save("{folder}/{frame_name(snapshot.at)}", file, durable: false)
+      folder.save(frame_name(snapshot.at), file, durable: false)
     })
   }
 }

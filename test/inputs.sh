@@ -56,3 +56,17 @@ for out in new/ new/. new/./ new/./. new//. ./new/. "$PWD/new/."; do
   done
   rm -r new
 done
+
+# A link in OUT may lead elsewhere inside it, but not out of it.
+mkdir -p linked/kept/preview
+ln -s "$PWD/linked/kept/preview" linked/frames
+ln -s kept/lists.txt linked/loading.txt
+"$PROGRAM" "$demo/mill-valley.txt" "$demo/pictures" linked --to 0 > printed
+test -f linked/kept/preview/00000000.png
+cmp first/loading.txt linked/kept/lists.txt
+
+ln -sf ../lists.txt linked/loading.txt
+code=0
+"$PROGRAM" "$demo/mill-valley.txt" "$demo/pictures" linked --to 0 2> message || code=$?
+test "$code" -eq 3
+test ! -e lists.txt
