@@ -82,6 +82,22 @@ test "a cue can't cut into the one before it" {
     .starts_with("line 3: ")
 }
 
+test "a cue that cuts into an animation is told when all of it has finished" {
+  start = "stack s 3\n0 s animate 0.2 x50 a.png b.png c.png\n"
+  expect trouble_in(start + "10.1 s cut black")
+    == "line 3: the cue at 0:10.10 doesn't fit on s: it's busy with line 2 until at least 0:30.00"
+  expect trouble_in(start + "30 s cut black") == "no trouble"
+
+  expect trouble_in("""
+    stack s 3
+    stack t 2
+    1 s animate 0.25 x4 a.png b.png c.png
+    1 t animate 1 x10 a.png b.png
+    1.5 s animate 0.5 x8 a.png b.png
+    """)
+    == "line 5: the cue at 0:01.50 doesn't fit on s: it's busy with line 3 until at least 0:04.00"
+}
+
 test "a scene can't have more slides than the stack has projectors" {
   expect trouble_in("stack s 1\n0 s cut a+b")
     .ends_with("the scene has 2 slides, and the stack has only 1 projector")
