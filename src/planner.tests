@@ -228,6 +228,38 @@ test "a cue that's moved to the time in its report is rid of that trouble, and n
   }
 }
 
+type Few = Int where 1 <= it <= 9
+type Verb = cut | dissolve | animate
+
+// What a line does. It only shows black, so that nothing but its length can be in the way.
+data Doing { verb: Verb, ticks: Few, rounds: Few, scenes: Few }
+
+fn Doing.spelling(self) -> Text {
+  match @verb {
+    :cut => "cut black"
+    :dissolve => "dissolve {clock.format(@ticks)} black"
+    :animate => "animate {clock.format(@ticks)} x{@rounds}{" black".repeat(@scenes)}"
+  }
+}
+
+// This goes by the report's words, as a user would. Drawn shows only overlap by a tick or two.
+test "a line that's moved to the time in its report just clears the line that was named" (
+  first: Doing,
+  beside: Doing,
+  second: Doing,
+  delay: u8,
+) {
+  start = "stack s 1\nstack t 1\n1 s {first.spelling()}\n1 t {beside.spelling()}\n"
+  rest = " s {second.spelling()}"
+  report = trouble_in(start + clock.format(100 + Int(delay)) + rest)
+  if report == "no trouble" { return }
+
+  expect report.starts_with("line 5: ") and report.contains("busy with line 3 until")
+  until = clock.parse(report.words().last() else "") else panic("the report has no time")
+  expect trouble_in(start + clock.format(until) + rest) == "no trouble"
+  expect trouble_in(start + clock.format(until - 1) + rest).contains("busy with line 3 until")
+}
+
 type Slots = Int where 1 <= it <= 3
 
 // A model of one projector that also counts its slides.
