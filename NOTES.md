@@ -26,6 +26,7 @@
 10. A run that's refused leaves OUT as it was.
 11. Whenever it's paused, a run puts no frame, list or track among another show's. It finishes in the
     folder where it began, or exits with 3.
+12. A cue that's moved to the time in its report no longer cuts into the line that the report named.
 
 ## Other rules
 - Times are in whole hundredths of a second. A finer one is refused, and never rounded.
@@ -42,7 +43,8 @@
   its tray has moved on needs a second copy, which the loading list shows.
 - The planner doesn't look ahead to save slots (rule 4). With `tray 2` and `stack s 3`, it refuses
   `0 s animate 5 x1 a b c d a e f` at f, though the trays a f, b d and c e would play it.
-- A cue can't start until the dissolve or animation before it on its stack has finished.
+- A cue can't start until the dissolve or animation before it on its stack has finished, and its report
+  gives that time.
 - With no `end`, a show runs until its last fade and afterglow are over. An `end` before a cue has
   finished is a mistake in the storyboard.
 - A lamp's light follows an S-curve of its dimmer, so 50% gives about half and 25% about a sixth. It

@@ -135,8 +135,8 @@ refused, and every projector has the same slot and the same glow as it had one s
 - No loading could play an impossible cue. This is compared with a search of every loading, on small
   shows with up to three stacks, animations and cues that overlap.
 - The very cue at which trays are full, against a model of the planner's loading.
-- A cue that's moved to the time in its report is rid of that trouble, and no sooner. The words in a
-  report have examples only.
+- A cue that's moved to the time in its report is rid of that trouble, and no sooner. If it cut into an
+  animation, that's when all of the animation has finished. The words in a report have examples only.
 - A loop's light, with its afterglow, is that of the same show with `end`. The summary's soonest time
   is accepted, and a tick sooner isn't. A loop whose stack doesn't end in black is refused.
 - loading.txt and cues.bin, as they're written, play the show. Drawn shows are played from the two

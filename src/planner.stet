@@ -31,7 +31,7 @@ pub fn Plan.loading(self) -> List<List<PictureId>> {
 pub fn Plan.is_dark(self) -> Bool { @trays.all(tray => tray.ready_at() is not none) }
 
 pub type Problem =
-  | overlap(line: Size, until: Size)  // the stack is still busy with the cue on that line
+  | overlap(line: Size)               // the stack is still busy with the cue on that line
   | too_many_slides                   // the scene has more slides than the stack has projectors
   | all_lit(PictureId)                // each projector has a slide of this scene or the one before
   | too_soon(PictureId, until: Size)  // a projector is changing its slide, and won't be in time
@@ -165,9 +165,7 @@ fn StackPlan.fit(edit self, cue: Cue) fails Problem {
     @has_problem(problem, cue) and @has_history_of(old self) and @adds_orders_for(cue, old self)
   }
 
-  if @last_cue is some(last) and cue.at < last.at + last.length {
-    fail :overlap(last.line, last.at + last.length)
-  }
+  if @last_cue is some(last) and cue.at < last.at + last.length { fail :overlap(last.line) }
 
   proof scene_is_in_need(@fitted, cue, @timing, @picture_count)
   if cue.scene.size > @trays.size { fail :too_many_slides }
@@ -211,7 +209,7 @@ spec fn StackPlan.is_set_to(self, scene: [Slide]) -> Bool {
 // Whether what's said of a cue is true.
 spec fn StackPlan.has_problem(self, problem: Problem, cue: Cue) -> Bool {
   match problem {
-    :overlap(_, _) => cuts_in(cue, @fitted)
+    :overlap(line) => cuts_in(cue, @fitted) and @fitted.last()?.line == line
     :too_many_slides | :all_lit(_) | :too_soon(_, _) => @is_crowded_by(cue)
     :trays_full(_) => is_out_of_slots(@trays, cue.at)
   }
@@ -345,7 +343,9 @@ fn StackPlan.why_none_is_free(self, picture: PictureId, cue: Cue) -> Problem {
 pub fn Trouble.describe(self, board: Storyboard) -> Text {
   stack = board.stacks[@cue.stack]
   reason = match @problem {
-    :overlap(line, until) => "it's busy with line {line} until at least {clock.format(until)}"
+    :overlap(line) => {
+      "it's busy with line {line} until at least {clock.format(board.end_of_line(line))}"
+    }
     :too_many_slides => {
       "the scene has {@cue.scene.size} slides, and the stack has only "
         + stack.size.with_noun("projector", "projectors")

@@ -185,7 +185,7 @@ test "the cue that's reported is the first that no loading could fit" (drawn: Dr
     }
 
     expect index == most_steps_that_fit(sketch)
-    expect (problem is :overlap(_, _)) == overlaps(steps[index], steps[..index])
+    expect (problem is :overlap(_)) == overlaps(steps[index], steps[..index])
     expect problem is not :trays_full(_)
     _ = sketch.lines.remove(steps[index].line)
   }
@@ -213,8 +213,16 @@ test "a cue that's moved to the time in its report is rid of that trouble, and n
     board = storyboard.parse(sketch.storyboard_text())
     _ = plan(board) catch trouble {
       Trouble { cue, problem } = trouble
-      if problem is :too_soon(_, until) | :overlap(_, until) {
-        index = board.cues.find(cue) else panic("the board has no such cue")
+      index = board.cues.find(cue) else panic("the board has no such cue")
+      time: Size? = match problem {
+        :too_soon(_, until) => until
+        // If an animation has steps still to come, they may be in trouble too.
+        :overlap(line) if board.cues[index..].all(later => later.line != line) =>
+          board.end_of_line(line)
+        else => none
+      }
+
+      if time is some(until) {
         earlier = board.cues[..index].filter(other => other.stack == cue.stack)
         expect problem_if_moved(board, earlier, cue, until - 1) == problem
         expect problem_if_moved(board, earlier, cue, until) != problem

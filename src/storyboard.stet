@@ -39,6 +39,19 @@ pub data Storyboard {
 
 pub fn Storyboard.loops(self) -> Bool { @loop_line is not none }
 
+// When a line's cue has finished, or all the steps of its animation.
+pub fn Storyboard.end_of_line(self, line: Size) -> Size {
+  claim every cue in @cues { cue.line != line or cue.at + cue.length <= result }
+  claim result == 0 or any cue in @cues { cue.line == line and cue.at + cue.length == result }
+
+  var end = 0
+  for cue in @cues {
+    if cue.line == line { end = max(end, cue.at + cue.length) }
+  }
+
+  end
+}
+
 // The bank's projectors are numbered stack by stack from 0.
 pub spec fn Storyboard.first_projector(self, stack: Int) -> Int {
   @stacks[..stack.clamp(0, @stacks.size)].sum(each => each.size)
