@@ -77,6 +77,15 @@ test "an animation may run to the clock's last tick, and no further" {
     .ends_with("runs past 99:59:59.99")
 }
 
+test "a dissolve may run to the clock's last tick, and only its afterglow further" {
+  expect parse("stack s 1\n99:59:58.99 s dissolve 1 black").end == clock.max_ticks
+  expect parse("stack s 1\n99:59:59.98 s dissolve 0.01 black").end == clock.max_ticks + 39
+  expect parse("stack s 1\n99:59:59.99 s cut black").end == clock.max_ticks + 40
+
+  late = each("99:59:59 s dissolve 1", "99:59:59.99 s dissolve 0.01", "1 s dissolve 99:59:59")
+  expect mistake_in("stack s 1\n{late} black") == "line 2: the dissolve runs past 99:59:59.99"
+}
+
 test "a file from Windows is read" {
   expect parse("\u{feff}stack s 1\r\n0 s cut a\r\n").pictures == ["a"]
 }
