@@ -25,6 +25,9 @@ pub data Cue {
   scene: List<Slide>,  // all that the stack shows once the fade is over
 }
 
+// Whether a cue finishes by the clock's last tick. A cut is fully up in its own tick.
+spec fn Cue.is_on_the_clock(self) -> Bool { @length == 1 or @at + @length <= clock.max_ticks }
+
 pub data Storyboard {
   slide_width: Extent = 480,
   slide_height: Extent = 320,
@@ -122,12 +125,16 @@ type Reader {
   has_ended: Bool = false,
 }
   claim @board.has_sound_cues()
+  claim every cue in @board.cues { cue.is_on_the_clock() }
   claim every _, picture in @picture_ids { picture < @board.pictures.size }
 
 pub fn parse(text: Str) -> Storyboard fails Mistake {
   claim never panics
   claim terminates
   claim if succeeds { result.is_well_formed() }
+  claim if succeeds {
+    every cue in result.cues { cue.is_on_the_clock() }
+  }
 
   var reader = Reader {}
   for line in text.trim_prefix("\u{feff}").lines() {
@@ -284,6 +291,7 @@ fn Reader.add_animation(edit self, stack: Str, at: Time, step: Span, count: Str,
 
 fn Reader.add_cue(edit self, stack_name: Str, at: Time, fade: Span, length: Span, scene_text: Str) {
   require fade <= length
+  proved require length == 1 or at + length <= clock.max_ticks
 
   stack = @find_stack(stack_name) else fail @mistake("there's no stack named {stack_name}")
   scene = @read_scene(scene_text)
