@@ -99,7 +99,8 @@
 
 ### Limits
 - The clock and the preview's panel set these: times up to 99:59:59.99, 99 projectors in a stack, 999
-  slots in a tray, and sizes and places up to 9999 pixels.
+  slots in a tray, and sizes and places up to 9999 pixels. A dissolve or an animation has to finish by
+  that time, though an afterglow may run past it.
 - The track is more than a few bytes a second if animations run at once and seldom fall into step. Two
   with steps of 0.2 and 0.17 take 20 bytes a second, and a third at 0.13 makes it 52.
 - No run is refused for the memory that it needs. A 48 KB PNG of 20,000 by 20,000 pixels takes 1.2 GB,

@@ -96,6 +96,8 @@ The rules are in NOTES.md. The proofs are of the simulated projector in src/proj
 a real one.
 
 **Proved,** for every storyboard once it has been read:
+- No dissolve or step of an animation runs past 99:59:59.99. For those that take a single hundredth of a
+  second, that's only tested.
 - Whatever commands a projector gets, its tray never moves while its lamp glows. It refuses them.
   It only goes backward, or to an empty slot, on a command to go home.
 - It never has to refuse the planner's orders, which always wait for the afterglow, the travel and the

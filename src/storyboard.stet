@@ -161,6 +161,10 @@ pub fn parse(text: Str) -> Storyboard fails Mistake {
 
 fn Reader.mistake(self, message: Str) -> Mistake { Mistake { line: @line, message } }
 
+fn Reader.runs_past_clock(self, what: Str) -> Mistake {
+  @mistake("the {what} runs past {clock.format(clock.max_ticks)}")
+}
+
 fn Reader.read_setting(edit self, words: [Str]) {
   if not @board.cues.is_empty() {
     fail @mistake("after the first cue, each line starts with a time")
@@ -239,6 +243,7 @@ fn Reader.read_cue(edit self, words: [Str]) {
     [stack, "cut", scene] => @add_cue(stack, at, 1, 1, scene)
     [stack, "dissolve", span, scene] => {
       fade = @read_span(span)
+      if at + fade > clock.max_ticks { fail @runs_past_clock("dissolve") }
       @add_cue(stack, at, fade, fade, scene)
     }
     [stack, "animate", span, rounds, _, ..] => {
@@ -280,9 +285,7 @@ fn Reader.add_animation(edit self, stack: Str, at: Time, step: Span, count: Str,
     fail @mistake("expected a number of rounds, such as x3, in place of {count}")
   }
 
-  if rounds > (clock.max_ticks - at) / step / scenes.size {
-    fail @mistake("the animation runs past {clock.format(clock.max_ticks)}")
-  }
+  if rounds > (clock.max_ticks - at) / step / scenes.size { fail @runs_past_clock("animation") }
 
   for index in 0..rounds * scenes.size {
     @add_cue(stack, at + index * step, 1, step, scenes[index % scenes.size])

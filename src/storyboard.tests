@@ -73,8 +73,8 @@ test "a loop names the first stack declared that doesn't end in black" {
 
 test "an animation may run to the clock's last tick, and no further" {
   expect parse("stack s 2\n99:59:59.59 s animate 0.1 x2 a b").cues.size == 4
-  expect mistake_in("stack s 2\n99:59:59.60 s animate 0.1 x2 a b")
-    .ends_with("runs past 99:59:59.99")
+  late = each("99:59:59.60 s animate 0.1", "99:59:59.96 s animate 0.01")
+  expect mistake_in("stack s 2\n{late} x2 a b").ends_with("runs past 99:59:59.99")
 }
 
 test "a dissolve may run to the clock's last tick, and only its afterglow further" {
