@@ -151,6 +151,11 @@ test "a mistake in a cue is reported with its line" {
   expect mistake_in("stack s 2\n{bad.lines}").starts_with(bad.message)
 }
 
+test "a slip in the word loop is offered `loop`" {
+  expect mistake_in("stack s 1\n0 s cut black\n5 lop")
+    .starts_with("line 3: expected `end` or `loop`, ")
+}
+
 test "a damaged storyboard is read or refused, and its cues stay in order" (at: u8, byte: u8) {
   var bytes = copy "slide 6x4\nstack s 3 at 1,2\n0:01 s dissolve 2 a@5%+b\n4 s animate 0.2 x3 a b\n9 end".bytes
   bytes[Int(at) % bytes.size] = byte
