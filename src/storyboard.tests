@@ -156,6 +156,19 @@ test "a slip in the word loop is offered `loop`" {
     .starts_with("line 3: expected `end` or `loop`, ")
 }
 
+test "a slip in any of the storyboard's own words is offered the right one" {
+  text = "slide 6x4\ntravel 1\nwarmup 1\nafterglow 1\ntray 5\nstack s 1\n0 s cut a\n"
+    + "1 s animate 1 x1 a\n2 s dissolve 1 black\n9 {each("end", "loop")}"
+
+  expect parse(text) succeeds
+  own_words = text.words().filter(word => word.size > 1 and word[0].is_letter())
+  unoffered = own_words.filter(word => {
+    word != "x1" and word != "black" and not mistake_in(text.replace(word, "oops")).contains(word)
+  })
+
+  expect unoffered == []
+}
+
 test "a damaged storyboard is read or refused, and its cues stay in order" (at: u8, byte: u8) {
   var bytes = copy "slide 6x4\nstack s 3 at 1,2\n0:01 s dissolve 2 a@5%+b\n4 s animate 0.2 x3 a b\n9 end".bytes
   bytes[Int(at) % bytes.size] = byte
