@@ -189,8 +189,12 @@ fn Reader.read_setting(edit self, words: [Str]) {
     ["stack", name, size] => return @add_stack(name, size, "0,0")
     ["stack", name, size, "at", place] => return @add_stack(name, size, place)
     ["stack", ..] => fail @mistake("expected `stack NAME PROJECTORS`, and perhaps `at X,Y`")
-    else =>
-      fail @mistake("expected a time, or slide, travel, warmup, afterglow or tray and a value")
+    else => {
+      fail @mistake(
+        "expected a time, or slide, travel, warmup, afterglow or tray and a value, or "
+          + "`stack NAME PROJECTORS`"
+      )
+    }
   }
 
   if @settings_seen.has(words[0]) { fail @mistake("{words[0]} is set twice") }
@@ -251,7 +255,7 @@ fn Reader.read_cue(edit self, words: [Str]) {
     }
     else => {
       fail @mistake(
-        "expected `end`, or a stack and then `cut SCENE`, `dissolve LENGTH SCENE` or "
+        "expected `end` or `loop`, or a stack and then `cut SCENE`, `dissolve LENGTH SCENE` or "
           + "`animate STEP xROUNDS SCENE...`"
       )
     }

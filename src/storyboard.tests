@@ -135,8 +135,8 @@ table BadCue    | lines: Str                  | message: Str {
   out_of_order  | "2 s cut a\n1 s cut b"      | "line 3: 1 is earlier than the cue before it"
   late_setting  | "1 s cut a\ntray 5"         | "line 3: after the first cue"
   unknown_stack | "1 t cut a"                 | "line 2: there's no stack named t"
-  unknown_verb  | "1 s wipe a"                | "line 2: expected `end`, or a stack"
-  no_scenes     | "1 s animate 1 x2"          | "line 2: expected `end`, or a stack"
+  unknown_verb  | "1 s wipe a"                | "line 2: expected `end` or `loop`, or a stack"
+  no_scenes     | "1 s animate 1 x2"          | "line 2: expected `end` or `loop`, or a stack"
   no_rounds     | "1 s animate 1 a b"         | "line 2: expected a number of rounds"
   endless       | "1 s animate 1 x999999 a b" | "line 2: the animation runs past 99:59:59.99"
   same_picture  | "1 s cut a+a@5%"            | "line 2: a is in the scene twice"
