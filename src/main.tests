@@ -281,6 +281,15 @@ test "a troubled cue is reported ahead of the loop, and both ahead of a picture"
   })
 }
 
+test "an animation with 86 steps in a round takes under 400 bytes" with scenarios {
+  with_tool(() => {
+    steps = List.filled_by(86, index => "a.png@{index + 1}%").join(" ")
+    write_file("show.txt", "stack s 1\n0 s animate 0.1 x100 {steps}")
+    expect run_command("show.txt art out --no-frames").exit_code == 0
+    expect read_file_bytes("out/cues.bin")?.size is some(0..400)
+  })
+}
+
 test "a stack may be named loop" with scenarios {
   with_tool(() => {
     write_file("show.txt", "stack loop 1\n0 loop cut black\n5 end\n")
