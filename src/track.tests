@@ -1,3 +1,4 @@
+import random
 import ./planner
 import ./storyboard
 
@@ -92,4 +93,38 @@ test "uneven dissolves take under five bytes a second" {
 
 test "an hour's animation takes a few bytes in all" {
   expect track_of("stack s 3\n0 s animate 0.1 x12000 a b c").size < 50
+}
+
+// A round's scenes, for a number of lamps that keep their slides. It's made of phrases, so some
+// rounds are much like themselves all through, and some are thousands of words long.
+fn any_round(edit rng: random.Rng, lamps: Int) -> List<Text> {
+  var scenes = List<Text>()
+  for _ in 0..=rng.below(4) {
+    phrase = List.filled_by(1 + rng.below(1 << rng.below(9)), _ => any_scene(edit rng, lamps))
+    for _ in 0..=rng.below(1 + 300 / phrase.size) { scenes.extend(phrase) }
+  }
+
+  scenes
+}
+
+fn any_scene(edit rng: random.Rng, lamps: Int) -> Text {
+  slides = List.filled_by(lamps, lamp => "{lamp}@{1 + rng.below(100)}%")
+  lit = slides.filter(_ => rng.below(2) == 0)
+  if lit.is_empty() { "black" } else { lit.join("+") }
+}
+
+// What the rounds after the second add to the track of an animation that runs alone.
+fn bytes_added(projectors: Int, step: Span, rounds: Int, scenes: [Text]) -> Int {
+  start = "tray 999\nstack s {projectors}\n1 s animate {clock.format(step)} x"
+  rest = " {scenes.join(" ")}"
+  track_of("{start}{rounds}{rest}").size - track_of("{start}2{rest}").size
+}
+
+const few_bytes = 16
+
+test "however long a round is, those after the second add a few bytes in all" (seed: u32) {
+  var rng = random.new(seed)
+  lamps = 1 + rng.below(4)
+  scenes = any_round(edit rng, lamps)
+  expect bytes_added(lamps, 1 + rng.below(50), 3 + rng.below(6), scenes) <= few_bytes
 }
