@@ -41,24 +41,39 @@ pub fn load(lists: Str, timing: Timing, tray_size: Size, period: Size? = none) -
   units
 }
 
-// Returns the track's lead-in and then its words, with their repeats written out.
-fn numbers_in(body: [u8], opcodes: Int) -> List<Int> {
+fn varints_in(body: [u8]) -> List<Int> {
   var numbers = List<Int>(), number = 0, shift = 0
   for byte in body {
     number += Int(byte % 128) << shift
     shift += 7
     if byte >= 128 { continue }
-    if numbers.is_empty() or number % opcodes != 7 {
-      numbers.push(number)
-    } else {
-      operand = number / opcodes
-      for _ in 0..operand / 256 { numbers.push(numbers[numbers.size - 1 - operand % 256]) }
-    }
-
+    numbers.push(number)
     (number, shift) = (0, 0)
   }
 
   expect shift == 0
+  numbers
+}
+
+// Returns the track's lead-in and then its words, with their repeats written out.
+fn numbers_in(body: [u8], opcodes: Int) -> List<Int> {
+  varints = varints_in(body)
+  var numbers: List<Int> = [varints[0]], at = 1
+  while at < varints.size {
+    word = varints[at]
+    if word == 5 {
+      for _ in 0..varints[at + 1] { numbers.push(numbers[numbers.size - varints[at + 2]]) }
+      at += 2
+    } else if word % opcodes == 7 {
+      operand = word / opcodes
+      for _ in 0..operand / 256 { numbers.push(numbers[numbers.size - 1 - operand % 256]) }
+    } else {
+      numbers.push(word)
+    }
+
+    at += 1
+  }
+
   numbers
 }
 

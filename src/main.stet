@@ -110,7 +110,8 @@ fn schedule(take board: Storyboard) -> Schedule fails Stop {
     soonest_loop = homing.soonest_loop(board, plan)
   }
 
-  show = rehearsal.rehearse(board, plan.loading(), track.encode(plan.track)) catch flaw {
+  track_bytes = track.encode(plan.track, board.animations)
+  show = rehearsal.rehearse(board, plan.loading(), track_bytes) catch flaw {
     panic("the planner's own track failed its rehearsal: {flaw}")
   }
 

@@ -943,3 +943,25 @@ test "the two files play a loop again and again, at the soonest time in its summ
     expect units.all(unit => unit.projector.slot == 0 and not unit.projector.is_moving())
   })
 }
+
+test "the two files play a long animation step for step" with scenarios {
+  (ending, period, showings) = each(("end", none, none), ("loop", some(3000), some(2)))
+  with_tool(() => {
+    steps = List.filled_by(100, index => "a.png@{index + 1}%").join(" ")
+    write_file(
+      "show.txt",
+      "slide 1x1\nstack s 1\n0 s animate 0.05 x5 {steps}\n25 s cut black\n30 {ending}",
+    )
+
+    expect run_command("show.txt art out --no-frames").exit_code == 0
+    (some(bytes), some(lists)) = written_show() else panic("a file is missing")
+    expect bytes.size < 500
+
+    var units = booth.load(lists, Timing { travel: 120, warmup: 30, afterglow: 40 }, 80, period)
+    _ = booth.play(bytes, edit units, (now, bank) => {
+      time = if period is some(ticks) { now % ticks } else { now }
+      expect bank[0].projector.level()
+        == if 0 <= time < 2500 { 10 * (time / 5 % 100 + 1) } else { 0 }
+    }, showings)
+  })
+}

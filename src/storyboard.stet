@@ -28,16 +28,20 @@ pub data Cue {
 // Whether a cue finishes by the clock's last tick. A cut is fully up in its own tick.
 spec fn Cue.is_on_the_clock(self) -> Bool { @length == 1 or @at + @length <= clock.max_ticks }
 
+// The time that an animation's steps cover, and how long one round of them takes.
+pub data Animation { at: Time, end: Size, round: Span }
+
 pub data Storyboard {
   slide_width: Extent = 480,
   slide_height: Extent = 320,
   timing: Timing = Timing { travel: 120, warmup: 30, afterglow: 40 },
   tray_size: TraySize = 80,
   stacks: List<Stack> = [],
-  pictures: List<Text> = [],  // file names
-  cues: List<Cue> = [],       // in order of time, and then of line
-  end: Size = 0,              // the last tick of the show, or the next showing's 0:00
-  loop_line: Size? = none,    // the line that has the show repeat
+  pictures: List<Text> = [],         // file names
+  cues: List<Cue> = [],              // in order of time, and then of line
+  animations: List<Animation> = [],  // in order of time
+  end: Size = 0,                     // the last tick of the show, or the next showing's 0:00
+  loop_line: Size? = none,           // the line that has the show repeat
 }
 
 pub fn Storyboard.loops(self) -> Bool { @loop_line is not none }
@@ -294,6 +298,9 @@ fn Reader.add_animation(edit self, stack: Str, at: Time, step: Span, count: Str,
   for index in 0..rounds * scenes.size {
     @add_cue(stack, at + index * step, 1, step, scenes[index % scenes.size])
   }
+
+  round = step * scenes.size
+  @board.animations.push(Animation { at, end: at + rounds * round, round })
 }
 
 fn Reader.add_cue(edit self, stack_name: Str, at: Time, fade: Span, length: Span, scene_text: Str) {

@@ -8,9 +8,16 @@
 // home, so its words are 10 * operand + opcode. Its waits add up to the time from one showing to
 // the next, and it ends with one. As soon as that's over, a player starts again from the first
 // word, with the length and the level as they were at first.
+//
+// In either form the word 5, which would set a length of 0, begins a far repeat. Two numbers follow
+// it: how many words to copy one by one, and from how many words back. Both kinds of repeat count
+// words as they are once the repeats before them have been written out.
+part far_repeats
+
 import leb128
 import ./clock { Span }
 import ./projector { Command, Level, full }
+import ./storyboard { Animation }
 
 // A command for one of the bank's projectors, which are numbered stack by stack from 0. The first
 // lamps are warmed before 0:00, so the time may be negative.
@@ -83,6 +90,9 @@ table Form | signature: Str | opcode_count: Size {
 const repeat_reach = 256
 const shortest_repeat = 4  // A shorter one may take more bytes than it saves.
 
+const far_repeat_word = 5
+const least_far_gain = 8  // It has to stand for this many more words than a plain repeat would.
+
 fn Form.word_of(self, opcode: Opcode, operand: Size) -> Size {
   require Int(opcode) < @opcode_count
 
@@ -93,11 +103,23 @@ fn Form.split_word(self, word: Size) -> (Opcode, Size) {
   (Opcode.all[word % @opcode_count], word / @opcode_count)
 }
 
-pub fn encode(track: Track) -> List<u8> {
+// The animations, in order of time, only say where to look for far repeats. A track has none
+// unless they make it shorter, so that it stays as earlier builds wrote it.
+pub fn encode(track: Track, animations: [Animation] = []) -> List<u8> {
   form: Form = if track.loops { :looping } else { :once }
+  words = to_words(form, track)
+  folded = fold_repeats(form, words, RoundFinder(form, track.lead_in, words, animations))
+  bytes = to_bytes(form, track.lead_in, folded)
+  if not folded.has(far_repeat_word) { return bytes }
+
+  plain = to_bytes(form, track.lead_in, fold_repeats(form, words))
+  if bytes.size < plain.size { bytes } else { plain }
+}
+
+fn to_bytes(form: Form, lead_in: Span, words: [Size]) -> List<u8> {
   var bytes = copy form.signature.bytes
-  leb128.put(edit bytes, u64(track.lead_in))
-  for word in fold_repeats(form, to_words(form, track)) { leb128.put(edit bytes, u64(word)) }
+  leb128.put(edit bytes, u64(lead_in))
+  for word in words { leb128.put(edit bytes, u64(word)) }
   bytes
 }
 
@@ -168,24 +190,24 @@ fn from_words(form: Form, lead_in: Span, words: [Size]) -> Track? {
   Track { lead_in, orders, end: now, loops }
 }
 
-// Replaces runs of words that have just been seen. A repeat may reach into its own output, so one
-// word stands for all but the first round of an animation.
-fn fold_repeats(form: Form, words: [Size]) -> List<Size> {
+// Replaces runs of words that have just been seen, or were in an earlier round of an animation. A
+// repeat may reach into its own output, so one stands for all but the first round or two.
+fn fold_repeats(form: Form, words: [Size], take rounds: RoundFinder? = none) -> List<Size> {
   var folded = List<Size>(), at = 0
   while at < words.size {
-    var best_count = 0, best_distance = 0
+    var near = Repeat {}
     for distance in 1..=min(at, repeat_reach) {
-      var count = 0
-      while at + count < words.size and words[at + count] == words[at + count - distance] {
-        count += 1
-      }
-
-      if count > best_count { (best_count, best_distance) = (count, distance) }
+      repeat = repeat_from(words, at, distance)
+      if repeat.count > near.count { near = repeat }
     }
 
-    if best_count >= shortest_repeat {
-      folded.push(form.word_of(:repeat, best_count * repeat_reach + best_distance - 1))
-      at += best_count
+    far = if edit rounds is some(finder) { finder.repeat_at(at) } else { Repeat {} }
+    if far.count >= near.count + least_far_gain {
+      folded.extend([far_repeat_word, far.count, far.distance])
+      at += far.count
+    } else if near.count >= shortest_repeat {
+      folded.push(form.word_of(:repeat, near.count * repeat_reach + near.distance - 1))
+      at += near.count
     } else {
       folded.push(words[at])
       at += 1
@@ -196,15 +218,23 @@ fn fold_repeats(form: Form, words: [Size]) -> List<Size> {
 }
 
 fn unfold_repeats(form: Form, folded: [Size]) -> List<Size>? {
-  var words = List<Size>()
-  for word in folded {
-    if form.split_word(word) is (:repeat, operand) {
-      distance = operand % repeat_reach + 1
-      if distance > words.size { return none }
-      for _ in 0..operand / repeat_reach { words.push(words[words.size - distance]) }
+  var words = List<Size>(), rest = folded
+  while rest.first() is some(word) {
+    rest = rest[1..]
+    var repeat = Repeat {}
+    if word == far_repeat_word {
+      [count, distance, ..] = rest else return none
+      repeat = Repeat { count, distance }
+      rest = rest[2..]
+    } else if form.split_word(word) is (:repeat, operand) {
+      repeat = Repeat { count: operand / repeat_reach, distance: operand % repeat_reach + 1 }
     } else {
       words.push(word)
+      continue
     }
+
+    if not (1 <= repeat.distance <= words.size) { return none }
+    for _ in 0..repeat.count { words.push(words[words.size - repeat.distance]) }
   }
 
   words

@@ -2,7 +2,15 @@ import random
 import ./planner
 import ./storyboard
 
-fn track_of(text: Str) -> List<u8> { encode(planner.plan(storyboard.parse(text)).track) }
+// Also checks that the track reads back, and is only changed by far repeats if it's shorter.
+fn track_of(text: Str) -> List<u8> {
+  board = storyboard.parse(text)
+  track = planner.plan(board).track
+  (bytes, plain) = (encode(track, board.animations), encode(track))
+  expect decode(bytes) == track
+  expect bytes.size < plain.size or bytes == plain
+  bytes
+}
 
 test "the format, worked by hand" {
   track = Track {
@@ -48,6 +56,11 @@ test "a repeat reaches 256 words back, and no further" {
   expect unfold_repeats(:once, fold_repeats(:once, words)) == words
 }
 
+test "a far repeat, worked by hand" {
+  form = each(Form.all)
+  expect unfold_repeats(form, [80, 3, 4, 5, 5, 2, 6]) == [80, 3, 4, 3, 4, 3, 4, 3, 6]
+}
+
 type Rounds = Int where 1 <= it <= 4
 
 test "a track reads back as it was written" (
@@ -73,12 +86,14 @@ test "a track reads back as it was written" (
 
 test "what isn't a cue track is refused" {
   expect decode(each("", "CUE2x", "CUE1")) is none
-  expect decode(concat(["CUE1", [0]])) is none              // no lead-in
-  expect decode(concat(["CUE1", [1, 0x80]])) is none        // half a word
-  expect decode(concat(["CUE1", [1, 0x05]])) is none        // a fade of no length
-  expect decode(concat(["CUE1", [1, 0x87, 0x40]])) is none  // nothing to repeat
-  expect decode(concat(["LOOP", [1]])) is none              // a loop that takes no time
-  expect decode(concat(["LOOP", [1, 10, 2]])) is none       // an order after the last wait
+  expect decode(concat(["CUE1", [0]])) is none                       // no lead-in
+  expect decode(concat(["CUE1", [1, 0x80]])) is none                 // half a word
+  expect decode(concat(["CUE1", [1, 0x05]])) is none                 // a far repeat with no numbers
+  expect decode(concat(["CUE1", [1, 8, 5, 1]])) is none              // half a far repeat
+  expect decode(concat(["CUE1", [1, 8, 5, 1, each(0, 2)]])) is none  // nothing that far back
+  expect decode(concat(["CUE1", [1, 0x87, 0x40]])) is none           // nothing to repeat
+  expect decode(concat(["LOOP", [1]])) is none                       // a loop that takes no time
+  expect decode(concat(["LOOP", [1, 10, 2]])) is none                // an order after the last wait
 }
 
 test "uneven dissolves take under five bytes a second" {
