@@ -4,6 +4,11 @@
 - In a folder with the first form of stamp (see Keeping frames), a change that alters none of the frames
   that are there can't be told from a reworded storyboard. So those frames stay, where a changed show
   would otherwise start afresh. They're just what the new show draws. Is that acceptable?
+- The rounds after an animation's second can add more than a few bytes if it changes slides as it runs.
+  The track has to name the projectors that the planner chose, and that choice can take more rounds to
+  settle. One slide at a time, each new, settles by the second round, or the third if a round has under
+  two slides for each projector. With several at a time, or ones that come back within a round, it can
+  take a dozen or more. Meeting the rule there would mean changing the loading lists. Should it?
 
 ## Rules that must always hold
 1. A tray never moves while its lamp is visibly glowing, in either direction, or across a restart.
@@ -96,6 +101,12 @@
 - The first form of stamp, a bare hash, also went by the order in which pictures were named. If it doesn't
   match but the track does, the frames are compared, once. All of them stay if one is right and none is
   another picture of the same size. Otherwise they all go.
+
+### The track
+- For an animation that runs alone, the rounds after the second add a few bytes in all, however many
+  steps a round has (but see the open question).
+- A track only has far repeats, which earlier players can't read, if they make it shorter. They're only
+  looked for in animations. So writing a long one out as cuts changes the track, and with it the show.
 
 ### Limits
 - The clock and the preview's panel set these: times up to 99:59:59.99, 99 projectors in a stack, 999

@@ -144,6 +144,7 @@ refused, and every projector has the same slot and the same glow as it had one s
 - loading.txt and cues.bin, as they're written, play the show. Drawn shows are played from the two
   files by readers of the tests' own, and compared with the storyboard and the frames. Loops are
   played three times.
+- The size of the track, and that its repeats read back.
 - The readers give the right cues and pixels, and pictures are scaled rightly.
 - Drawing and writing frames: where each stack's light falls, the panel, and the tables of light,
   against the same sum in floating point.
@@ -173,5 +174,6 @@ Keeping 300,000 frames takes under two seconds and 60 MB. In a folder from befor
 has no stamp, the first such run checks the frames, and that takes about as long as drawing them. So it
 does if the stamp is of the first form, and no longer matches.
 
-Dissolves take a few bytes of track a second, and an animation takes a few bytes in all. But
+Dissolves take a few bytes of track a second. An animation takes about as much as its first round or two
+would, however long it runs, though one that changes slides can take more rounds to settle. But
 animations that run at once, and seldom fall into step, take 2 or 3 bytes for every step.

@@ -55,6 +55,28 @@ fn varints_in(body: [u8]) -> List<Int> {
   numbers
 }
 
+fn is_order(word: Int, opcodes: Int) -> Bool { word % opcodes is 1..=4 | 8 | 9 }
+
+// The projectors that have had orders in these words, the latest first.
+fn by_rank(words: [Int], opcodes: Int) -> List<Int> {
+  var projectors = List<Int>()
+  for word in reverse words {
+    if is_order(word, opcodes) { projectors.push_unique(word / opcodes) }
+  }
+
+  projectors
+}
+
+// The next word of a far repeat.
+fn far_copy(words: [Int], distance: Int, opcodes: Int) -> Int {
+  word = words[words.size - distance]
+  if not is_order(word, opcodes) { return word }
+
+  (then, now) = (by_rank(words[..words.size - distance], opcodes), by_rank(words, opcodes))
+  rank = then.find(word / opcodes) else then.size + word / opcodes
+  (now.get(rank) else rank - now.size) * opcodes + word % opcodes
+}
+
 // Returns the track's lead-in and then its words, with their repeats written out.
 fn numbers_in(body: [u8], opcodes: Int) -> List<Int> {
   varints = varints_in(body)
@@ -62,7 +84,10 @@ fn numbers_in(body: [u8], opcodes: Int) -> List<Int> {
   while at < varints.size {
     word = varints[at]
     if word == 5 {
-      for _ in 0..varints[at + 1] { numbers.push(numbers[numbers.size - varints[at + 2]]) }
+      for _ in 0..varints[at + 1] {
+        numbers.push(far_copy(numbers[1..], varints[at + 2], opcodes))
+      }
+
       at += 2
     } else if word % opcodes == 7 {
       operand = word / opcodes

@@ -945,23 +945,32 @@ test "the two files play a loop again and again, at the soonest time in its summ
 }
 
 test "the two files play a long animation step for step" with scenarios {
-  (ending, period, showings) = each(("end", none, none), ("loop", some(3000), some(2)))
+  (ending, period, showings) = each(("end", none, none), ("loop", some(4000), some(2)))
+
+  // One lamp pulses, or 100 slides go round three projectors.
+  (projectors, pictures) = each((1, 1), (3, 100))
   with_tool(() => {
-    steps = List.filled_by(100, index => "a.png@{index + 1}%").join(" ")
+    for picture in 0..pictures { write_file("art/{picture}", flat_png([1, 2, 3])) }
+    steps = List.filled_by(100, index => "{index % pictures}@{index + 1}%").join(" ")
     write_file(
       "show.txt",
-      "slide 1x1\nstack s 1\n0 s animate 0.05 x5 {steps}\n25 s cut black\n30 {ending}",
+      "slide 1x1\ntray 200\ntravel 0.03\nwarmup 0.03\nafterglow 0.03\nstack s {projectors}\n"
+        + "0 s animate 0.05 x5 {steps}\n25 s cut black\n40 {ending}",
     )
 
     expect run_command("show.txt art out --no-frames").exit_code == 0
     (some(bytes), some(lists)) = written_show() else panic("a file is missing")
-    expect bytes.size < 500
+    expect bytes.size < 700
 
-    var units = booth.load(lists, Timing { travel: 120, warmup: 30, afterglow: 40 }, 80, period)
+    var units = booth.load(lists, Timing { travel: 3, warmup: 3, afterglow: 3 }, 200, period)
     _ = booth.play(bytes, edit units, (now, bank) => {
       time = if period is some(ticks) { now % ticks } else { now }
-      expect bank[0].projector.level()
-        == if 0 <= time < 2500 { 10 * (time / 5 % 100 + 1) } else { 0 }
+      step = time / 5 % 100
+      lit = bank.filter(unit => unit.projector.level() > 0)
+      expect lit.size == Int(0 <= time < 2500)
+      expect lit.all(unit => {
+        unit.picture() == "{step % pictures}" and unit.projector.level() == 10 * (step + 1)
+      })
     }, showings)
   })
 }

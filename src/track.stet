@@ -12,6 +12,11 @@
 // In either form the word 5, which would set a length of 0, begins a far repeat. Two numbers follow
 // it: how many words to copy one by one, and from how many words back. Both kinds of repeat count
 // words as they are once the repeats before them have been written out.
+//
+// An animation that changes slides goes to other projectors in each round. So where a far repeat
+// copies an order, it's for the projector that now has the rank that the first one's had then. The
+// projector with the latest order has rank 0, the one before it 1, and so on. If n projectors have
+// had orders, one that hasn't has the rank n + its number. A loop starts again with none.
 part far_repeats
 
 import leb128
@@ -219,22 +224,24 @@ fn fold_repeats(form: Form, words: [Size], take rounds: RoundFinder? = none) -> 
 
 fn unfold_repeats(form: Form, folded: [Size]) -> List<Size>? {
   var words = List<Size>(), rest = folded
+  var ranks = Ranks { form }, ranked_words = List<Size>()  // only as far as a far repeat has needed
   while rest.first() is some(word) {
     rest = rest[1..]
-    var repeat = Repeat {}
     if word == far_repeat_word {
       [count, distance, ..] = rest else return none
-      repeat = Repeat { count, distance }
+      if not (1 <= distance <= words.size) { return none }
       rest = rest[2..]
+      for _ in 0..count {
+        for latest in words[ranked_words.size..] { ranked_words.push(ranks.note(latest)) }
+        words.push(ranks.numbered(ranked_words[words.size - distance]))
+      }
     } else if form.split_word(word) is (:repeat, operand) {
-      repeat = Repeat { count: operand / repeat_reach, distance: operand % repeat_reach + 1 }
+      distance = operand % repeat_reach + 1
+      if distance > words.size { return none }
+      for _ in 0..operand / repeat_reach { words.push(words[words.size - distance]) }
     } else {
       words.push(word)
-      continue
     }
-
-    if not (1 <= repeat.distance <= words.size) { return none }
-    for _ in 0..repeat.count { words.push(words[words.size - repeat.distance]) }
   }
 
   words

@@ -58,7 +58,15 @@ test "a repeat reaches 256 words back, and no further" {
 
 test "a far repeat, worked by hand" {
   form = each(Form.all)
-  expect unfold_repeats(form, [80, 3, 4, 5, 5, 2, 6]) == [80, 3, 4, 3, 4, 3, 4, 3, 6]
+  expect unfold_repeats(form, [3, 80, 4, 3, 5, 5, 3, 6]) == [3, 80, 4, 3, 80, 4, 3, 80, 4, 6]
+}
+
+test "a far repeat goes on through the projectors in turn, worked by hand" {
+  // Projectors 0, 1 and 2 fade up, and then 0 again, which is the one of rank 2.
+  expect unfold_repeats(:once, [3, 11, 19, 3, 5, 4, 1]) == [3, 11, 19, 3, 11, 19, 3, 11]
+
+  // Projector 1 had the rank 1 + 1. Now that two have had orders, 2 stands for projector 0.
+  expect unfold_repeats(:once, [3, 11, 5, 1, 1]) == [3, 11, 3]
 }
 
 type Rounds = Int where 1 <= it <= 4
@@ -142,4 +150,25 @@ test "however long a round is, those after the second add a few bytes in all" (s
   lamps = 1 + rng.below(4)
   scenes = any_round(edit rng, lamps)
   expect bytes_added(lamps, 1 + rng.below(50), 3 + rng.below(6), scenes) <= few_bytes
+}
+
+test "so do those of an animation whose slides go to other projectors in each round" (seed: u32) {
+  var rng = random.new(seed)
+  projectors = 3 + rng.below(20)
+  backdrop = if rng.below(2) == 0 { "" } else { "backdrop+" }
+  scenes = List.filled_by(projectors + 1 + rng.below(150), index => {
+    "{backdrop}{index}@{1 + rng.below(100)}%"
+  })
+
+  // The first and the last slide on each projector have orders of their own. If a round has under
+  // two slides for each, then it takes a third for there to be an ordinary one (see NOTES.md).
+  settling = if scenes.size < 2 * projectors { bytes_added(projectors, 200, 3, scenes) } else { 0 }
+  expect bytes_added(projectors, 200, 3 + rng.below(6), scenes) <= settling + few_bytes
+}
+
+// Which of two projectors is told first goes by their numbers, so it varies as the slides go round.
+test "rounds that only come back in a cycle stop adding to the track" {
+  var rng = random.new(1)
+  scenes = List.filled_by(23, index => "a{index}+b{index}@{1 + rng.below(100)}%")
+  expect bytes_added(5, 200, 100, scenes) <= bytes_added(5, 200, 15, scenes) + few_bytes
 }
