@@ -106,7 +106,8 @@
 - For an animation that runs alone, the rounds after the second add a few bytes in all, however many
   steps a round has (but see the open question).
 - A track only has far repeats, which earlier players can't read, if they make it shorter. They're only
-  looked for in animations. So writing a long one out as cuts changes the track, and with it the show.
+  looked for in an animation whose round is a multiple of those that run beside it. So writing a long
+  animation out as cuts changes the track, and with it the show.
 
 ### Limits
 - The clock and the preview's panel set these: times up to 99:59:59.99, 99 projectors in a stack, 999

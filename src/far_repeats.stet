@@ -72,7 +72,8 @@ fn RoundFinder.repeat_at(edit self, at: Size) -> Repeat {
   @running.retain(animation => now < animation.end)
   animation = @running.max_by(each => each.round) else return Repeat {}
   rounds_done = (now - animation.at) / animation.round
-  if rounds_done == 0 { return Repeat {} }
+  are_in_step = @running.all(other => animation.round % other.round == 0)
+  if rounds_done == 0 or not are_in_step { return Repeat {} }
 
   // The words may only come round again after several rounds. Any such cycle is soon found by
   // looking back to the last round whose number is a power of two.

@@ -172,3 +172,11 @@ test "rounds that only come back in a cycle stop adding to the track" {
   scenes = List.filled_by(23, index => "a{index}+b{index}@{1 + rng.below(100)}%")
   expect bytes_added(5, 200, 100, scenes) <= bytes_added(5, 200, 15, scenes) + few_bytes
 }
+
+test "animations that run at once only get far repeats if their rounds are in step" {
+  steps = List.filled_by(90, index => "a@{index + 1}%").join(" ")
+  start = "stack s 1\nstack t 2\n0 s animate 0.1 x20 {steps}\n0 t animate "
+  expect track_of(start + "0.5 x180 a b").size < 1000
+  expect track_of(start + "0.7 x130 a b")
+    == encode(planner.plan(storyboard.parse(start + "0.7 x130 a b")).track)
+}
