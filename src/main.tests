@@ -290,6 +290,25 @@ test "an animation with 86 steps in a round takes under 400 bytes" with scenario
   })
 }
 
+test "a cue may come as an animation finishes, or finish as the clock does" with scenarios {
+  (cues, summary) = each(
+    (
+      "0 s animate 0.2 x50 black black black\n30 s cut black",
+      "151 cues in 0:30.40, with 0 slides in 0 trays\ncue track: 8 bytes, 0.3 a second",
+    ),
+    (
+      "99:59:58.99 s dissolve 1 black",
+      "1 cue in 99:59:59.99, with 0 slides in 0 trays\ncue track: 10 bytes, 0.0 a second",
+    ),
+  )
+
+  with_tool(() => {
+    write_file("show.txt", "stack s 1\n{cues}\n")
+    expect run_command("show.txt art out --no-frames")
+      == CommandResult { stdout: "{summary}\npreview: 0 frames\n" }
+  })
+}
+
 test "a stack may be named loop" with scenarios {
   with_tool(() => {
     write_file("show.txt", "stack loop 1\n0 loop cut black\n5 end\n")

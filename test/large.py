@@ -109,8 +109,21 @@ def check_longest_show():
     assert [row[: 3 * WIDTH] for row in read_screen(35_999_798)] == rows_of(2)
 
 
+def check_longest_round():
+    """A round of 100,000 steps is written once, however often it's played."""
+    levels = random.Random(1)
+    steps = " ".join(f"0.png@{levels.randint(1, 100)}%" for _ in range(100_000))
+    sizes = []
+    for rounds in (1, 10):
+        result = run(["stack s 1", f"0 s animate 0.01 x{rounds} {steps}"], "--no-frames")
+        assert result.returncode == 0, result
+        sizes.append(os.path.getsize("out/cues.bin"))
+    assert sizes[1] < sizes[0] + 32, sizes
+
+
 os.mkdir("art")
 check_full_trays()
 check_all_day()
 check_pieces()
 check_longest_show()
+check_longest_round()
