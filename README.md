@@ -45,7 +45,11 @@ The first run draws 39 frames. The second draws 0:18.00 again, so it leaves 99, 
     preview: 61 frames, and 38 kept
 
 If the cues, the equipment or a picture have changed since, the earlier frames are of another show.
-They're removed, and it says `0 kept`. NOTES.md says just what counts as a change.
+They're removed, and it says `0 kept`. NOTES.md says just what counts as a change. A damaged cues.bin or
+stamp may cost the frames too.
+
+Any file in frames/ that's named like a frame, with eight digits and .png, is taken for one. So it may
+be counted as kept, or removed.
 
 ## The storyboard
 
@@ -72,6 +76,8 @@ A scene is `black`, or PNG files joined by `+`, each with its dimmer at 100% unl
 `animate 0.2 x5` cuts to the next scene every 0.2 seconds, five times through, and stays on the last.
 A projector needs afterglow + travel + warmup to change its slide, but can show the same one again at
 once. So a quick animation needs a projector for each of its pictures.
+
+A picture's orientation tag is ignored, so save it the way up that it should be shown.
 
 ## Running all day
 

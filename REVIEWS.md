@@ -1,5 +1,7 @@
 # Reviews
 
+The five bugs below have since been fixed, and the owner has settled the questions as the program stood.
+
 ## 2027-01-07, of e8b7c11
 
 ### Bugs, worst first
