@@ -166,14 +166,7 @@ pub fn rehearse(
       intent.tick()
       stations = bank.stations[first..first + board.stacks[index].size]
       if not shows_just(stations, intent) { fail :wrong_light(now, index) }
-      prove every picture: PictureId {
-        level_played(board, loading, decoded, index, picture, now)
-          == board.level_asked(index, picture, now)
-      } by {
-        bank_is_played(bank, board, loading, index, picture)
-        intent_is_asked(intent, board, next_cue, index, picture, now)
-      }
-
+      proof stack_is_right(bank, board, loading, intent, next_cue, index, now)
       first += stations.size
     }
   }

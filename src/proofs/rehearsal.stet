@@ -52,6 +52,38 @@ proof fn rest_is_enough(board: Storyboard, loading: [List<PictureId>], track: Tr
   }
 }
 
+// A stack that shows just its intent shows what the storyboard asks for.
+proof fn stack_is_right(
+  bank: Bank,
+  board: Storyboard,
+  loading: [List<PictureId>],
+  intent: Intent,
+  count: Int,
+  stack: Int,
+  now: Int,
+) {
+  require bank.is_on_track(),
+    is_bank_of(bank, board, loading, bank.track),
+    bank.next_tick == now + 1
+  require 0 <= board.first_projector(stack) <= board.first_projector(stack + 1) <= loading.size
+  require have_begun(board.cues, count, now)
+  require is_following(intent, cues_on(board.cues[..count], stack), now + 1)
+  require shows_just(
+    bank.stations[board.first_projector(stack)..board.first_projector(stack + 1)],
+    intent,
+  )
+
+  claim is_stack_right(board, loading, bank.track, stack, now)
+
+  prove every picture: PictureId {
+    level_played(board, loading, bank.track, stack, picture, now)
+      == board.level_asked(stack, picture, now)
+  } by {
+    bank_is_played(bank, board, loading, stack, picture)
+    intent_is_asked(intent, board, count, stack, picture, now)
+  }
+}
+
 proof fn intent_is_asked(
   intent: Intent,
   board: Storyboard,
