@@ -1,7 +1,7 @@
 // A bank of loaded projectors that follows a cue track, one tick at a time. It knows nothing of the
 // cues that the track was made from.
-import ./playback { obeying, projector_at }
 import ./projector { Fault, Projector, Timing }
+import ./proofs/playback { obeying, projector_at }
 import ./storyboard { PictureId, Storyboard }
 import ./track { Track, orders_for }
 
@@ -175,7 +175,7 @@ inline fn Bank.run_tick(edit self) fails Refusal {
   }
 
   for edit station in @stations { station.projector.tick() }
-  proof track.time_moves_on(@track, @next_tick)
+  proof playback.time_moves_on(@track, @next_tick)
   @next_tick += 1
   @track_time += 1
   if @track.loops and @track_time == @track.end {

@@ -3,10 +3,10 @@
 part proofs/trips
 
 import ./clock
-import ./pacing { is_over_by, is_paced, slot_after, slots_turned, stays_in_tray }
 import ./planner { Plan }
 import ./projector { Way }
-import ./showings { comes_to_rest }
+import ./proofs/pacing { is_over_by, is_paced, slot_after, slots_turned, stays_in_tray }
+import ./proofs/showings { comes_to_rest }
 import ./storyboard { Storyboard }
 import ./track { Order, Track, orders_for }
 import ./tray { Tray }

@@ -7,10 +7,10 @@ import ./clock { Span, max_ticks }
 import ./held_folder { HeldFolder, frames_name }
 import ./loading
 import ./picture { Picture }
-import ./playback { projector_at }
 import ./png_read
 import ./png_write
 import ./preview { Snapshot }
+import ./proofs/playback { projector_at }
 import ./rehearsal { Show }
 import ./stamp
 

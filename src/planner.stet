@@ -5,14 +5,15 @@
 // back while it's still in a gate, that projector shows it again, which is how an animation outruns
 // the trays. So a picture never keeps two projectors busy, and when the cues are taken in order of
 // time, the stack only runs out if more pictures need one at the same moment than it has, or if its
-// trays fill up. demand.stet defines that need, and pacing.stet the waits between orders.
+// trays fill up. proofs/demand.stet defines that need, and proofs/pacing.stet the waits between
+// orders.
 part proofs/gates, proofs/orders
 
 import ./clock { Time }
-import ./demand { cuts_in, is_impossible, needs_projector, free_from, pictures_in_need }
-import ./pacing { is_paced, slot_after }
-import ./playback { projector_at }
 import ./projector { Command, Timing }
+import ./proofs/demand { cuts_in, is_impossible, needs_projector, free_from, pictures_in_need }
+import ./proofs/pacing { is_paced, slot_after }
+import ./proofs/playback { projector_at }
 import ./storyboard { Cue, PictureId, Slide, Storyboard, cues_on, is_scene, level_in }
 import ./track { Order, Track, orders_for }
 import ./tray { Booking, Tray }

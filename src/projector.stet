@@ -1,5 +1,5 @@
 // One projector: a tray with a slow motor, and a lamp that's slow to warm up and to go dark.
-part changeover, rest
+part proofs/changeover, proofs/rest
 
 import ./clock { Span }
 

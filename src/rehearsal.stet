@@ -4,10 +4,10 @@ part proofs/rehearsal
 
 import ./bank { Bank, Refusal, Station, is_bank_of }
 import ./clock { Span }
-import ./demand
-import ./playback { level_played, projector_at }
 import ./projector { Level, fade_level }
-import ./showings { comes_to_rest, repeats_at }
+import ./proofs/demand
+import ./proofs/playback { level_played, projector_at }
+import ./proofs/showings { comes_to_rest, repeats_at }
 import ./storyboard { Cue, PictureId, Slide, Storyboard, cues_on, level_in }
 import ./track { Track }
 

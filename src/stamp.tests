@@ -1,11 +1,11 @@
 import random
+import ./clock
 import ./homing
 import ./planner
 import ./rehearsal
 import ./sketches { Drawn, Name, Sketch }
 import ./storyboard
 import ./track
-import ./clock
 
 // No tray moves, so the track doesn't depend on the travel or the afterglow.
 const show_text = """

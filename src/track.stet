@@ -52,20 +52,6 @@ pub spec fn Track.time_at(self, now: Int) -> Int {
   if @loops and now >= @end and @period() > 0 { @time_at(now - @period()) } else { now }
 }
 
-pub proof fn time_moves_on(track: Track, now: Int) {
-  require not track.loops or track.period() > 0
-  decreases max(now - track.end + 1, 0)
-
-  claim track.time_at(now + 1)
-    == if track.loops and track.time_at(now) + 1 == track.end {
-      -track.lead_in
-    } else {
-      track.time_at(now) + 1
-    }
-
-  if track.loops and now >= track.end { time_moves_on(track, now - track.period()) }
-}
-
 // The time from one showing of a loop to the next.
 pub spec fn Track.period(self) -> Int { @lead_in + @end }
 

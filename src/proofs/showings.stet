@@ -1,7 +1,7 @@
 // The proof that a loop whose first showing leaves a projector at rest plays the same forever.
+import ../projector { Projector, Timing }
+import ../track { Order, Track, orders_for }
 import ./playback { obeying, played, projector_at }
-import ./projector { Projector, Timing }
-import ./track { Order, Track, orders_for, time_moves_on }
 
 // Whether a projector has obeyed a loop's first showing, and is at rest as the track starts again.
 pub spec fn comes_to_rest(
@@ -66,7 +66,7 @@ proof fn is_as_at_first(unit: Projector, orders: [Order], track: Track, now: Int
   if now > -track.lead_in {
     time = track.time_at(now - 1)
     is_as_at_first(unit, orders, track, now - 1)
-    time_moves_on(track, now - 1)
+    playback.time_moves_on(track, now - 1)
     refusals_are_final(unit, orders, track, time + 1, track.end)
     prove track.time_at(time) == time
     if (played(unit, orders, track, now - 1), played(unit, orders, track, time))

@@ -1,9 +1,9 @@
 // The pace that the planner keeps between a projector's orders, and the proof that a projector
 // obeys all orders that keep it.
+import ../projector { Projector, Timing }
+import ../track { Order, Track, orders_for }
 import ./playback { obeying, played, projector_at }
-import ./projector { Projector, Timing }
 import ./showings { comes_to_rest }
-import ./track { Order, Track, orders_for }
 
 // Whether one projector's orders begin by warming its lamp, and each waits for the one before it.
 pub spec fn is_paced(orders: [Order], timing: Timing) -> Bool {

@@ -1,7 +1,7 @@
 // What a cue track makes the projectors do, defined tick by tick for claims to use.
-import ./projector { Projector, Timing }
-import ./storyboard { PictureId, Storyboard }
-import ./track { Order, Track, orders_for }
+import ../projector { Projector, Timing }
+import ../storyboard { PictureId, Storyboard }
+import ../track { Order, Track, orders_for }
 
 // The level at which the track has a stack show a picture, once the tick `now` is over.
 pub spec fn level_played(
@@ -73,4 +73,18 @@ pub proof fn other_ticks_are_ignored(unit: Projector, orders: [Order], others: [
   if not others.is_empty() {
     other_ticks_are_ignored(unit, orders, others[..others.size - 1], now)
   }
+}
+
+pub proof fn time_moves_on(track: Track, now: Int) {
+  require not track.loops or track.period() > 0
+  decreases max(now - track.end + 1, 0)
+
+  claim track.time_at(now + 1)
+    == if track.loops and track.time_at(now) + 1 == track.end {
+      -track.lead_in
+    } else {
+      track.time_at(now) + 1
+    }
+
+  if track.loops and now >= track.end { time_moves_on(track, now - track.period()) }
 }

@@ -1,7 +1,7 @@
 // What a storyboard demands of a stack, whichever way its trays are loaded. This defines, for
 // claims to use, when a cue is in trouble. It shares no code with the planner.
-import ./projector { Timing }
-import ./storyboard { Cue, PictureId, Storyboard, cues_on, level_in }
+import ../projector { Timing }
+import ../storyboard { Cue, PictureId, Storyboard, cues_on, level_in }
 
 // Whether a cue cuts into the one before it on its stack, or more pictures need a projector at its
 // time than the stack has.
