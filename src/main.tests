@@ -329,6 +329,41 @@ test "a storyboard that's wrong or missing exits with 2" with scenarios {
   })
 }
 
+test "a refusal has its exit code, its line and its reason" with scenarios {
+  (text, exit_code, message) = each(
+    (
+      "stack spare 1\nstack screen 1\n0 screen cut a.png\n5 loop\n",
+      2,
+      "line 4: the show can't loop, since the last scene on screen isn't black",
+    ),
+    (
+      "tray 1\nstack s 2\n0 s cut a.png\n5 s cut b.png\n10 s cut c.png\n",
+      1,
+      "line 5: the cue at 0:10.00 doesn't fit on s: the projectors that are free for c.png have full trays",
+    ),
+    (
+      "stack s 2\n0 s cut a.png+b.png+c.png\n",
+      1,
+      "line 2: the cue at 0:00.00 doesn't fit on s: the scene has 3 slides, and the stack has only 2 projectors",
+    ),
+    (
+      "stak s 1\n0 s cut black\n",
+      2,
+      "line 1: expected a time, or slide, travel, warmup, afterglow or tray and a value, or `stack NAME PROJECTORS`",
+    ),
+    (
+      "stack s 1\n99:59:59.96 s animate 0.01 x2 black black\n",
+      2,
+      "line 2: the animation runs past 99:59:59.99",
+    ),
+  )
+
+  with_tool(() => {
+    write_file("show.txt", text)
+    expect run_command("show.txt art out --no-frames") == refusal(u8(exit_code), message)
+  })
+}
+
 test "a run that's refused leaves the earlier show as it was" with scenarios {
   with_tool(() => {
     expect run_command("show.txt art out --every 4").exit_code == 0
@@ -511,6 +546,28 @@ test "the frames of a show that has changed aren't kept" with scenarios {
     found = files_in_out()
     expect run_command("show.txt art out --to 0").exit_code == 0
     expect files_in_out() == found
+  })
+}
+
+test "frames are kept when the stacks get new names, and not when one is moved" with scenarios {
+  original = "stack s 1\nstack t 1\n0 s cut black\n0 t cut black\n5 end\n"
+  reworded = "# The same show.\nstack west 1\nstack east 1\n0:00 east cut black\n"
+    + "0:00 west cut black\n0:05 end\n"
+
+  runs: List<(Text, Str, Str)> = [
+    (original, "--every 1", "6 frames"),
+    (reworded, "--keep-frames --to 0", "1 frame, and 5 kept"),
+    (original.replace("t 1", "t 1 at 480,0"), "--keep-frames --to 0", "1 frame, and 0 kept"),
+  ]
+
+  with_tool(() => {
+    for (text, options, counts) in runs {
+      write_file("show.txt", text)
+      expect run_command("show.txt art out {options}") == CommandResult {
+        stdout: "2 cues in 0:05.00, with 0 slides in 0 trays\ncue track: 7 bytes, 1.4 a second\n"
+          + "preview: {counts}\n",
+      }
+    }
   })
 }
 
