@@ -1,10 +1,11 @@
 import ./projector { Command }
 import ./sketches { Drawn, Sketch }
+import ./storyboard_read
 
 // With the usual timing, a lamp is dark 0.4 seconds after a cut, a slot takes 1.2, and a warmup
 // 0.3.
 fn track_of(text: Str) -> Track {
-  board = storyboard.parse(text)
+  board = storyboard_read.parse(text)
   looping_track(board, planner.plan(board))
 }
 
@@ -15,12 +16,12 @@ fn moves_in(track: Track) -> List<(Int, Int, Command)> {
 }
 
 fn trouble_in(text: Str) -> Text {
-  _ = track_of(text) catch Late(late) { return late.describe(storyboard.parse(text)) }
+  _ = track_of(text) catch Late(late) { return late.describe(storyboard_read.parse(text)) }
   "no trouble"
 }
 
 fn soonest_in(text: Str) -> Int {
-  board = storyboard.parse(text)
+  board = storyboard_read.parse(text)
   soonest_loop(board, planner.plan(board))
 }
 
@@ -108,7 +109,7 @@ test "a loop adds just the moves home, and fits from its soonest time and no soo
 ) {
   sketch = drawn.sketch().fitted_for_loop(slots)
   start = "tray {slots}\n{sketch.storyboard_text()}"
-  once = planner.plan(storyboard.parse(start))
+  once = planner.plan(storyboard_read.parse(start))
   soonest = soonest_in(start)
   looping = track_of("{start}{clock.format(soonest)} loop")
 
@@ -126,7 +127,7 @@ test "a loop adds just the moves home, and fits from its soonest time and no soo
 
   sooner = "{start}{clock.format(soonest - 1)} loop"
   if soonest == finished {
-    expect track_of(sooner) fails storyboard.Mistake { .. }
+    expect track_of(sooner) fails storyboard_read.Mistake { .. }
   } else {
     expect track_of(sooner) fails Late { projector, until }
       and rests.find(last_rest) == projector

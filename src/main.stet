@@ -13,6 +13,7 @@ import ./planner
 import ./png_read
 import ./rehearsal { Show }
 import ./storyboard { Storyboard }
+import ./storyboard_read
 import ./track
 
 // Schedules a slide show for a bank of projectors, and previews it.
@@ -68,7 +69,7 @@ fn read_storyboard(path: Path, out: Path) -> Storyboard fails Stop {
   claim if succeeds { result.is_well_formed() }
 
   text = read_input(path, out).into_text() else fail :bad_input("the storyboard isn't UTF-8 text")
-  storyboard.parse(text) catch mistake { fail :bad_input("{mistake}") }
+  storyboard_read.parse(text) catch mistake { fail :bad_input("{mistake}") }
 }
 
 fn read_slides(board: Storyboard, folder: Path, out: Path) -> List<Picture> fails Stop {

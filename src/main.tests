@@ -11,6 +11,7 @@ import ./picture { Color }
 import ./png_write
 import ./projector { Timing }
 import ./sketches { Drawn, Name, Sketch, Step, level_wanted }
+import ./storyboard_read
 
 const show_text = """
   slide 2x2
@@ -75,7 +76,7 @@ test "a show's loading lists and cue track are written" with scenarios {
       """
 
     bytes = read_file_bytes("out/cues.bin") else panic("there's no track")
-    _ = rehearsal.rehearse(storyboard.parse(show_text), [[0, 2], [1], [0], []], bytes)
+    _ = rehearsal.rehearse(storyboard_read.parse(show_text), [[0, 2], [1], [0], []], bytes)
   })
 }
 

@@ -1,12 +1,13 @@
 import ./rehearsal
 import ./sketches { Drawn, Name, Sketch, Step }
 import ./storyboard { TraySize }
+import ./storyboard_read
 
 // A change of slide takes 0.4 + 1.2 + 0.3 seconds with the usual timing.
-fn plan_of(text: Str) -> Plan { plan(storyboard.parse(text)) }
+fn plan_of(text: Str) -> Plan { plan(storyboard_read.parse(text)) }
 
 fn trouble_in(text: Str) -> Text {
-  board = storyboard.parse(text)
+  board = storyboard_read.parse(text)
   _ = plan(board) catch trouble { return trouble.describe(board) }
   "no trouble"
 }
@@ -163,7 +164,7 @@ fn ways_to_show(bank: [Gate], name: Name, at: Int) -> List<List<Gate>> {
 
 // Returns the position among the sketch's steps of the cue that's reported, and its problem.
 fn report_on(sketch: Sketch, slots: TraySize) -> (Size, Problem)? {
-  board = Storyboard { ..storyboard.parse(sketch.storyboard_text()), tray_size: slots }
+  board = Storyboard { ..storyboard_read.parse(sketch.storyboard_text()), tray_size: slots }
   planned = plan(board) catch trouble {
     line = trouble.cue.line - sketch.first_cue_line()
     index = sketch.steps().find_where(step => step.line == line and step.at == trouble.cue.at)
@@ -210,7 +211,7 @@ test "a cue that's moved to the time in its report is rid of that trouble, and n
 ) {
   var sketch = drawn.sketch()
   while not sketch.lines.is_empty() {
-    board = storyboard.parse(sketch.storyboard_text())
+    board = storyboard_read.parse(sketch.storyboard_text())
     _ = plan(board) catch trouble {
       Trouble { cue, problem } = trouble
       index = board.cues.find(cue) else panic("the board has no such cue")
@@ -358,5 +359,5 @@ test "full trays may be reported where a loading that looks ahead would play the
   }
 
   bytes = track.encode(Track { lead_in: 30, orders, end: 3500 })
-  expect rehearsal.rehearse(storyboard.parse(text), [[0, 5], [1, 3], [2, 4]], bytes) succeeds
+  expect rehearsal.rehearse(storyboard_read.parse(text), [[0, 5], [1, 3], [2, 4]], bytes) succeeds
 }

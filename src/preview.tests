@@ -1,6 +1,6 @@
 import ./planner
 import ./rehearsal
-import ./storyboard
+import ./storyboard_read
 import ./track
 
 type Side = Int where 1 <= it <= 4
@@ -25,7 +25,7 @@ test "each stack's slide falls where the stack is aimed, with the panel below th
   for color, (x, y) in places { text.add("stack s{color} 2 at {x},{y}\n") }
   for color in 0..3 { text.add("0 s{color} cut ramp{color}\n") }
 
-  board = storyboard.parse(text)
+  board = storyboard_read.parse(text)
   plan = planner.plan(board)
   var bank = rehearsal.rehearse(board, plan.loading(), track.encode(plan.track)).bank()
   bank.run_through(7)

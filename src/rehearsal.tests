@@ -3,14 +3,15 @@ import ./homing
 import ./planner { Plan, Trouble }
 import ./sketches { Drawn, Name, Sketch }
 import ./storyboard
+import ./storyboard_read
 
 // Its orders are those in the planner's first test. The sixth moves the first tray at 0:03.
 const text = "stack s 2\n0 s cut a\n1 s dissolve 2 b\n6 s cut c"
 
-fn good_track() -> Track { planner.plan(storyboard.parse(text)).track }
+fn good_track() -> Track { planner.plan(storyboard_read.parse(text)).track }
 
 fn try_out(cues: Track, take loading: List<List<PictureId>> = [[0, 2], [1]]) {
-  _ = rehearse(storyboard.parse(text), loading, track.encode(cues))
+  _ = rehearse(storyboard_read.parse(text), loading, track.encode(cues))
 }
 
 test "the planner's track passes" { try_out(good_track()) }
@@ -74,26 +75,26 @@ test "light before 0:00 is caught" {
 }
 
 test "the right slide on the wrong stack is caught" {
-  board = storyboard.parse("stack s 1\nstack t 1\n0 s cut a\n0 t cut b")
+  board = storyboard_read.parse("stack s 1\nstack t 1\n0 s cut a\n0 t cut b")
   bytes = track.encode(planner.plan(board).track)
   expect rehearse(board, [[0], [1]], bytes) succeeds
   expect rehearse(board, [[0], [0]], bytes) fails :wrong_light(0, 1)
 }
 
 test "bytes that aren't a track are caught" {
-  expect rehearse(storyboard.parse(text), [[0, 2], [1]], []) fails :unreadable_track
+  expect rehearse(storyboard_read.parse(text), [[0, 2], [1]], []) fails :unreadable_track
 }
 
 // Its last order sends the first tray home at 0:08.40, and the track starts again at 0:09.60.
 const loop_text = "{text}\n8 s cut black\n9.90 loop"
 
 fn good_loop() -> Track {
-  board = storyboard.parse(loop_text)
+  board = storyboard_read.parse(loop_text)
   homing.looping_track(board, planner.plan(board))
 }
 
 fn try_loop(cues: Track) {
-  _ = rehearse(storyboard.parse(loop_text), [[0, 2], [1]], track.encode(cues))
+  _ = rehearse(storyboard_read.parse(loop_text), [[0, 2], [1]], track.encode(cues))
 }
 
 test "the planner's loop passes" { try_loop(good_loop()) }
@@ -128,7 +129,7 @@ test "a tray that stays away, or doesn't get all the way home, is caught" {
 }
 
 test "a lamp that still glows as the track starts again is caught" {
-  board = storyboard.parse("stack s 1\n0 s cut a\n1 s cut black\n1.69 loop")
+  board = storyboard_read.parse("stack s 1\n0 s cut a\n1 s cut black\n1.69 loop")
   cues = Track { ..planner.plan(board).track, end: 139, loops: true }
   expect rehearse(board, [[0]], track.encode(cues)) fails :not_at_rest
 }
@@ -136,7 +137,7 @@ test "a lamp that still glows as the track starts again is caught" {
 // Rehearses as much of a sketch as the planner can fit.
 fn show_of(edit sketch: Sketch) -> Show? {
   while not sketch.lines.is_empty() {
-    board = storyboard.parse(sketch.storyboard_text())
+    board = storyboard_read.parse(sketch.storyboard_text())
     plan = planner.plan(board) catch trouble {
       _ = sketch.lines.remove(trouble.cue.line - sketch.first_cue_line())
       continue
@@ -192,14 +193,14 @@ test "every showing has the light of the show with `end`, and no tray moves in i
   slack: Slack,
 ) {
   start = "tray {slots}\n{drawn.sketch().fitted_for_loop(slots).storyboard_text()}"
-  open = storyboard.parse(start)
+  open = storyboard_read.parse(start)
   period = homing.soonest_loop(open, planner.plan(open)) + slack
 
-  ending = storyboard.parse("{start}{clock.format(period)} end")
+  ending = storyboard_read.parse("{start}{clock.format(period)} end")
   plan = planner.plan(ending)
   once = rehearse(ending, plan.loading(), track.encode(plan.track))
 
-  board = storyboard.parse("{start}{clock.format(period)} loop")
+  board = storyboard_read.parse("{start}{clock.format(period)} loop")
   bytes = track.encode(homing.looping_track(board, planner.plan(board)))
   var bank = rehearse(board, plan.loading(), bytes).bank()
   for showing in 0..3 {

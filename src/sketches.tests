@@ -4,6 +4,7 @@ import random
 import ./clock
 import ./planner
 import ./storyboard { Storyboard, TraySize }
+import ./storyboard_read
 
 pub type Ticks = Int where 1 <= it <= 6
 pub type Gap = Int where -2 <= it <= 12
@@ -159,7 +160,7 @@ pub fn Sketch.fitted_for_loop(self, slots: TraySize) -> Sketch {
   }
 
   loop {
-    board = Storyboard { ..storyboard.parse(sketch.storyboard_text()), tray_size: slots }
+    board = Storyboard { ..storyboard_read.parse(sketch.storyboard_text()), tray_size: slots }
     _ = planner.plan(board) catch trouble {
       _ = sketch.lines.remove(trouble.cue.line - sketch.first_cue_line())
       continue

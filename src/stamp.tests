@@ -4,7 +4,7 @@ import ./homing
 import ./planner
 import ./rehearsal
 import ./sketches { Drawn, Name, Sketch }
-import ./storyboard
+import ./storyboard_read
 import ./track
 
 // No tray moves, so the track doesn't depend on the travel or the afterglow.
@@ -26,7 +26,7 @@ const show_text = """
 
 // The slides are black, but for a first byte that tells them apart and the last byte of the last.
 fn stamp_of(text: Str, last_byte: u8 = 0) -> Text {
-  board = storyboard.parse(text)
+  board = storyboard_read.parse(text)
   var plan = planner.plan(board)
   if board.loops() { plan.track = homing.looping_track(board, plan) }
 
@@ -98,7 +98,7 @@ data Contents { track: List<u8>, trays: List<List<List<u8>>> }
 
 // `shades` has the one pixel of a, b and so on.
 fn contents_and_stamp(text: Str, shades: [u8; 5]) -> (Contents, Text) {
-  board = storyboard.parse("slide 1x1\n{text}")
+  board = storyboard_read.parse("slide 1x1\n{text}")
   plan = planner.plan(board)
   show = rehearsal.rehearse(board, plan.loading(), track.encode(plan.track))
   slides = board.pictures.map(name => {

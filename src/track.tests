@@ -1,10 +1,10 @@
 import random
 import ./planner
-import ./storyboard
+import ./storyboard_read
 
 // Also checks that the track reads back, and is only changed by far repeats if it's shorter.
 fn track_of(text: Str) -> List<u8> {
-  board = storyboard.parse(text)
+  board = storyboard_read.parse(text)
   track = planner.plan(board).track
   (bytes, plain) = (encode(track, board.animations), encode(track))
   expect decode(bytes) == track
@@ -178,5 +178,5 @@ test "animations that run at once only get far repeats if their rounds are in st
   start = "stack s 1\nstack t 2\n0 s animate 0.1 x20 {steps}\n0 t animate "
   expect track_of(start + "0.5 x180 a b").size < 1000
   expect track_of(start + "0.7 x130 a b")
-    == encode(planner.plan(storyboard.parse(start + "0.7 x130 a b")).track)
+    == encode(planner.plan(storyboard_read.parse(start + "0.7 x130 a b")).track)
 }

@@ -1,3 +1,5 @@
+import ./projector { Timing }
+
 fn mistake_in(text: Str) -> Text {
   _ = parse(text) catch mistake { return "{mistake}" }
   "no mistake"
@@ -40,6 +42,12 @@ test "an animation's steps are cuts, which take their turn with other stacks' cu
   board = parse("stack s 2\nstack t 1\n1 s animate 0.2 x2 a b\n1.3 t cut c")
   expect board.cues.map(cue => (cue.at, cue.fade, cue.length, cue.scene[0].picture))
     == [(100, 1, 20, 0), (120, 1, 20, 1), (130, 1, 1, 2), (140, 1, 20, 0), (160, 1, 20, 1)]
+}
+
+test "an animation ends when its line does" {
+  board = parse("stack s 2\nstack t 1\n1 s animate 0.2 x3 a b\n1.3 t animate 0.01 x1 c")
+  expect board.animations.map(animation => animation.end) == [220, 131]
+  expect (board.end_of_line(3), board.end_of_line(4)) == (220, 131)
 }
 
 test "with no end, the show runs until its fades and their afterglow are over" {
