@@ -16,7 +16,7 @@ That prints
 and writes these in tmp/show:
 
 - **loading.txt** lists each projector's slides, slot by slot.
-- **cues.bin** is the cue track. Its format is at the top of src/track.stet.
+- **cues.bin** is the cue track. TRACK-FORMAT.md has its format.
 - **frames/** has a PNG for every tenth of a second, so 00001810.png is 0:18.10. Below the screen is
   each projector, with its slot's number. A lamp is dull red while it's on but unseen, and brighter
   if it glows at all. A tray is blue while it moves.

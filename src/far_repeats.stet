@@ -26,7 +26,7 @@ fn Ranks.numbered(self, ranked_word: Size) -> Size {
   @form.word_of(opcode, @latest.get(rank) else rank - @latest.size)
 }
 
-fn Opcode.is_order(self) -> Bool { self is not :wait | :set_length | :set_level | :repeat }
+fn Opcode.is_order(self) -> Bool { self is not :wait | :set_length | :set_level | :near_repeat }
 
 data Repeat { count: Size = 0, distance: Size = 0 }
 

@@ -1,22 +1,5 @@
 // The cue track: all the projectors' commands, in a few bytes for each second of the show.
-//
-// It's the four bytes CUE1, the number of ticks by which it starts before 0:00, and then a series
-// of words. The number and the words are LEB128 varints. A word is 8 * operand + opcode, so a
-// command for one of the first 16 projectors is one byte.
-//
-// A track that loops begins with LOOP in place of CUE1. It has two more opcodes, which take trays
-// home, so its words are 10 * operand + opcode. Its waits add up to the time from one showing to
-// the next, and it ends with one. As soon as that's over, a player starts again from the first
-// word, with the length and the level as they were at first.
-//
-// In either form the word 5, which would set a length of 0, begins a far repeat. Two numbers follow
-// it: how many words to copy one by one, and from how many words back. Both kinds of repeat count
-// words as they are once the repeats before them have been written out.
-//
-// An animation that changes slides goes to other projectors in each round. So where a far repeat
-// copies an order, it's for the projector that now has the rank that the first one's had then. The
-// projector with the latest order has rank 0, the one before it 1, and so on. If n projectors have
-// had orders, one that hasn't has the rank n + its number. A loop starts again with none.
+// TRACK-FORMAT.md describes its bytes.
 part far_repeats
 
 import leb128
@@ -60,18 +43,18 @@ pub spec fn orders_for(orders: [Order], projector: Int) -> [Order] {
   orders.filter(order => order.projector == projector)
 }
 
-// The opcodes count from 0, in this order.
+// The opcodes count from 0, in this order, so the order is part of the format.
 type Opcode =
-  | wait           // for this many ticks
-  | advance        // this projector
-  | warm           // this projector
-  | fade_up        // this projector to the current level, over the current length
-  | fade_out       // this projector, over the current length
-  | set_length     // in ticks. It's 1 at first
-  | set_level      // in thousandths. It's 1000 at first
-  | repeat         // operand / 256 words, copied one by one from operand % 256 + 1 words back
-  | home_forward   // this projector by one slot, which may be empty. Slot 1 follows the last
-  | home_backward  // this projector by one slot
+  | wait
+  | advance
+  | warm
+  | fade_up
+  | fade_out
+  | set_length
+  | set_level
+  | near_repeat
+  | home_forward
+  | home_backward
 
 table Form | signature: Str | opcode_count: Size {
   once     | "CUE1"         | 8
@@ -82,7 +65,7 @@ const repeat_reach = 256
 const shortest_repeat = 4  // A shorter one may take more bytes than it saves.
 
 const far_repeat_word = 5
-const least_far_gain = 8  // It has to stand for this many more words than a plain repeat would.
+const least_far_gain = 8  // It has to stand for this many more words than a near repeat would.
 
 fn Form.word_of(self, opcode: Opcode, operand: Size) -> Size {
   require Int(opcode) < @opcode_count
@@ -172,7 +155,7 @@ fn from_words(form: Form, lead_in: Span, words: [Size]) -> Track? {
       :fade_out => orders.push(Order { ..order, command: :fade(0, length) })
       :set_length => length = try Span.of(operand)
       :set_level => level = try Level.of(operand)
-      :repeat => panic("repeats have been unfolded")
+      :near_repeat => panic("repeats have been unfolded")
     }
   }
 
@@ -197,7 +180,7 @@ fn fold_repeats(form: Form, words: [Size], take rounds: RoundFinder? = none) -> 
       folded.extend([far_repeat_word, far.count, far.distance])
       at += far.count
     } else if near.count >= shortest_repeat {
-      folded.push(form.word_of(:repeat, near.count * repeat_reach + near.distance - 1))
+      folded.push(form.word_of(:near_repeat, near.count * repeat_reach + near.distance - 1))
       at += near.count
     } else {
       folded.push(words[at])
@@ -221,7 +204,7 @@ fn unfold_repeats(form: Form, folded: [Size]) -> List<Size>? {
         for latest in words[ranked_words.size..] { ranked_words.push(ranks.note(latest)) }
         words.push(ranks.numbered(ranked_words[words.size - distance]))
       }
-    } else if form.split_word(word) is (:repeat, operand) {
+    } else if form.split_word(word) is (:near_repeat, operand) {
       distance = operand % repeat_reach + 1
       if distance > words.size { return none }
       for _ in 0..operand / repeat_reach { words.push(words[words.size - distance]) }
