@@ -14,7 +14,7 @@ import ./png_read
 import ./rehearsal { Show }
 import ./storyboard { Storyboard }
 import ./storyboard_read
-import ./track
+import ./track_format
 
 // Schedules a slide show for a bank of projectors, and previews it.
 data Options {
@@ -111,7 +111,7 @@ fn schedule(take board: Storyboard) -> Schedule fails Stop {
     soonest_loop = homing.soonest_loop(board, plan)
   }
 
-  track_bytes = track.encode(plan.track, board.animations)
+  track_bytes = track_format.encode(plan.track, board.animations)
   show = rehearsal.rehearse(board, plan.loading(), track_bytes) catch flaw {
     panic("the planner's own track failed its rehearsal: {flaw}")
   }

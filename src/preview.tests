@@ -1,7 +1,7 @@
 import ./planner
 import ./rehearsal
 import ./storyboard_read
-import ./track
+import ./track_format
 
 type Side = Int where 1 <= it <= 4
 
@@ -27,7 +27,7 @@ test "each stack's slide falls where the stack is aimed, with the panel below th
 
   board = storyboard_read.parse(text)
   plan = planner.plan(board)
-  var bank = rehearsal.rehearse(board, plan.loading(), track.encode(plan.track)).bank()
+  var bank = rehearsal.rehearse(board, plan.loading(), track_format.encode(plan.track)).bank()
   bank.run_through(7)
   slides = List.filled_by(3, color => ramp(width, height, color))
   frame = draw(board, slides, Snapshot { at: 7, stations: bank.stations })

@@ -10,6 +10,7 @@ import ./proofs/playback { level_played, projector_at }
 import ./proofs/showings { comes_to_rest, repeats_at }
 import ./storyboard { Cue, PictureId, Slide, Storyboard, cues_on, level_in }
 import ./track { Track }
+import ./track_format
 
 // A show that has been through its rehearsal, which is the only way to get one.
 pub type Show {
@@ -110,10 +111,10 @@ pub fn rehearse(
     result.board == board
       and result.loading == loading
       and result.track_bytes == track_bytes
-      and track.decode(track_bytes) == result.track
+      and track_format.decode(track_bytes) == result.track
   }
 
-  decoded = track.decode(track_bytes) else fail :unreadable_track
+  decoded = track_format.decode(track_bytes) else fail :unreadable_track
   if decoded.loops != board.loops()
       or (decoded.loops and decoded.end != board.end - decoded.lead_in) {
     fail :wrong_repeat

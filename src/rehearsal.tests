@@ -11,7 +11,7 @@ const text = "stack s 2\n0 s cut a\n1 s dissolve 2 b\n6 s cut c"
 fn good_track() -> Track { planner.plan(storyboard_read.parse(text)).track }
 
 fn try_out(cues: Track, take loading: List<List<PictureId>> = [[0, 2], [1]]) {
-  _ = rehearse(storyboard_read.parse(text), loading, track.encode(cues))
+  _ = rehearse(storyboard_read.parse(text), loading, track_format.encode(cues))
 }
 
 test "the planner's track passes" { try_out(good_track()) }
@@ -76,7 +76,7 @@ test "light before 0:00 is caught" {
 
 test "the right slide on the wrong stack is caught" {
   board = storyboard_read.parse("stack s 1\nstack t 1\n0 s cut a\n0 t cut b")
-  bytes = track.encode(planner.plan(board).track)
+  bytes = track_format.encode(planner.plan(board).track)
   expect rehearse(board, [[0], [1]], bytes) succeeds
   expect rehearse(board, [[0], [0]], bytes) fails :wrong_light(0, 1)
 }
@@ -94,7 +94,7 @@ fn good_loop() -> Track {
 }
 
 fn try_loop(cues: Track) {
-  _ = rehearse(storyboard_read.parse(loop_text), [[0, 2], [1]], track.encode(cues))
+  _ = rehearse(storyboard_read.parse(loop_text), [[0, 2], [1]], track_format.encode(cues))
 }
 
 test "the planner's loop passes" { try_loop(good_loop()) }
@@ -131,7 +131,7 @@ test "a tray that stays away, or doesn't get all the way home, is caught" {
 test "a lamp that still glows as the track starts again is caught" {
   board = storyboard_read.parse("stack s 1\n0 s cut a\n1 s cut black\n1.69 loop")
   cues = Track { ..planner.plan(board).track, end: 139, loops: true }
-  expect rehearse(board, [[0]], track.encode(cues)) fails :not_at_rest
+  expect rehearse(board, [[0]], track_format.encode(cues)) fails :not_at_rest
 }
 
 // Rehearses as much of a sketch as the planner can fit.
@@ -143,7 +143,7 @@ fn show_of(edit sketch: Sketch) -> Show? {
       continue
     }
 
-    return rehearse(board, plan.loading(), track.encode(plan.track))
+    return rehearse(board, plan.loading(), track_format.encode(plan.track))
   }
 
   none
@@ -198,10 +198,10 @@ test "every showing has the light of the show with `end`, and no tray moves in i
 
   ending = storyboard_read.parse("{start}{clock.format(period)} end")
   plan = planner.plan(ending)
-  once = rehearse(ending, plan.loading(), track.encode(plan.track))
+  once = rehearse(ending, plan.loading(), track_format.encode(plan.track))
 
   board = storyboard_read.parse("{start}{clock.format(period)} loop")
-  bytes = track.encode(homing.looping_track(board, planner.plan(board)))
+  bytes = track_format.encode(homing.looping_track(board, planner.plan(board)))
   var bank = rehearse(board, plan.loading(), bytes).bank()
   for showing in 0..3 {
     var expected = once.bank()

@@ -5,7 +5,7 @@ import ./planner
 import ./rehearsal
 import ./sketches { Drawn, Name, Sketch }
 import ./storyboard_read
-import ./track
+import ./track_format
 
 // No tray moves, so the track doesn't depend on the travel or the afterglow.
 const show_text = """
@@ -33,7 +33,7 @@ fn stamp_of(text: Str, last_byte: u8 = 0) -> Text {
   var slides = board.pictures.map(_ => Picture.black(board.slide_width, board.slide_height))
   for index, edit slide in slides { slide.set(0, 0, [u8(index), 0, 0]) }
   slides[slides.size - 1].set(board.slide_width - 1, board.slide_height - 1, [0, 0, last_byte])
-  of(rehearsal.rehearse(board, plan.loading(), track.encode(plan.track)), slides)
+  of(rehearsal.rehearse(board, plan.loading(), track_format.encode(plan.track)), slides)
 }
 
 test "the stamp changes with the track, the trays or the equipment" {
@@ -100,7 +100,7 @@ data Contents { track: List<u8>, trays: List<List<List<u8>>> }
 fn contents_and_stamp(text: Str, shades: [u8; 5]) -> (Contents, Text) {
   board = storyboard_read.parse("slide 1x1\n{text}")
   plan = planner.plan(board)
-  show = rehearsal.rehearse(board, plan.loading(), track.encode(plan.track))
+  show = rehearsal.rehearse(board, plan.loading(), track_format.encode(plan.track))
   slides = board.pictures.map(name => {
     Picture { width: 1, height: 1, rgb: [shades[name[0] - 'a'], 0, 0] }
   })
