@@ -1,6 +1,6 @@
 // A projection booth for tests, which has nothing to go on but loading.txt and cues.bin. It reads
-// them with code of its own, so a slip that's in both `track_format.encode` and
-// `track_format.decode` shows here.
+// them with code of its own, so a slip that the program makes in both writing and reading a track
+// shows here.
 import ./clock { Span }
 import ./projector { Command, Level, Projector, Timing }
 

@@ -4,11 +4,12 @@ import leb128
 import ./clock { Span }
 import ./storyboard { Animation }
 import ./track { Track }
-import ./track_format/repeats { RoundFinder, far_repeat_word, fold_repeats, unfold_repeats }
+import ./track_format/repeats { far_repeat_word, fold_repeats, unfold_repeats }
+import ./track_format/rounds { RoundFinder }
 import ./track_format/words { Form, from_words, to_words }
 
 // The animations, in order of time, only say where to look for far repeats. A track has none
-// unless they make it shorter, so that it stays as earlier builds wrote it.
+// unless they make it shorter, since earlier players can't read them.
 pub fn encode(track: Track, animations: [Animation] = []) -> List<u8> {
   form: Form = if track.loops { :looping } else { :once }
   words = to_words(form, track)
@@ -16,8 +17,8 @@ pub fn encode(track: Track, animations: [Animation] = []) -> List<u8> {
   bytes = to_bytes(form, track.lead_in, folded)
   if not folded.has(far_repeat_word) { return bytes }
 
-  plain = to_bytes(form, track.lead_in, fold_repeats(form, words))
-  if bytes.size < plain.size { bytes } else { plain }
+  near_only = to_bytes(form, track.lead_in, fold_repeats(form, words))
+  if bytes.size < near_only.size { bytes } else { near_only }
 }
 
 fn to_bytes(form: Form, lead_in: Span, words: [Size]) -> List<u8> {

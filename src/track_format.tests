@@ -8,9 +8,9 @@ import ./track { Order }
 fn track_of(text: Str) -> List<u8> {
   board = storyboard_read.parse(text)
   track = planner.plan(board).track
-  (bytes, plain) = (encode(track, board.animations), encode(track))
+  (bytes, near_only) = (encode(track, board.animations), encode(track))
   expect decode(bytes) == track
-  expect bytes.size < plain.size or bytes == plain
+  expect bytes.size < near_only.size or bytes == near_only
   bytes
 }
 

@@ -27,3 +27,10 @@ pub fn Ranks.numbered(self, ranked_word: Size) -> Size {
 
   @form.word_of(opcode, @latest.get(rank) else rank - @latest.size)
 }
+
+// Returns a whole track's words, with each projector's rank in place of its number.
+pub fn by_rank(form: Form, words: [Size]) -> List<Size> {
+  var ranks = Ranks(form), ranked_words = List<Size>()
+  for word in words { ranked_words.push(ranks.note(word)) }
+  ranked_words
+}
