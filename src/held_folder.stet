@@ -3,8 +3,7 @@
 import file_details
 import io
 import system
-
-pub const frames_name = "frames"
+import ./out_names { frames_name }
 
 pub type HeldFolder {
   pub readonly top: io.Folder,

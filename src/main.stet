@@ -4,10 +4,12 @@ import cores
 import io
 import system
 import ./clock { Span, Time }
+import ./frame_files { Frames }
 import ./held_folder
 import ./homing
 import ./mount
-import ./out_folder { Frames }
+import ./out_folder
+import ./out_names
 import ./picture { Picture }
 import ./planner
 import ./png_read
@@ -60,7 +62,7 @@ fn Options.frames(self, board: Storyboard) -> Frames fails Stop {
 // Reads a file, and refuses one that this run could go on to write over.
 fn read_input(path: Path, out: Path) -> List<u8> fails Stop {
   bytes = io.read(path) catch e { fail :bad_input("{e}") }
-  is_output = out_folder.is_output(path, out) catch e { fail :write_failed("{e}") }
+  is_output = out_names.is_output(path, out) catch e { fail :write_failed("{e}") }
   if is_output { fail :bad_input("{path} is where the output goes") }
   bytes
 }
