@@ -1,4 +1,4 @@
-// Draws a show's frames into a folder, and clears earlier ones out of it.
+// The files in a folder of frames: removing them, drawing them, and comparing them with a show.
 import cores
 import file_trees
 import io
@@ -6,6 +6,7 @@ import ./bank { Bank, are_in_place }
 import ./clock { Span }
 import ./out_names { frame_name, frame_tick }
 import ./picture { Picture }
+import ./png_read
 import ./png_write
 import ./preview { Snapshot }
 import ./proofs/playback { projector_at }
@@ -30,9 +31,9 @@ pub fn remove_frames(folder: io.Folder, staying: Set<Size>) fails io.Error {
 }
 
 // The bank has to be run in order, and then a batch of its moments is drawn on all cores.
-pub const batch_size = 256
+const batch_size = 256
 
-pub inline fn snapshot_at(edit bank: Bank, at: Size) -> Snapshot {
+inline fn snapshot_at(edit bank: Bank, at: Size) -> Snapshot {
   proved require bank.is_on_track()
 
   bank.run_through(at) catch refusal { panic("a rehearsed track was refused: {refusal}") }
@@ -74,4 +75,55 @@ spec fn is_moment_of(snapshot: Snapshot, show: Show) -> Bool {
         snapshot.at + 1,
       ) == station.projector
     }
+}
+
+// How a file compares with the frame that the show would draw.
+pub type Likeness =
+  | same
+  | different  // it's another picture of that size
+  | unclear    // it's damaged, of another size, or saved by another program
+
+// Compares the files for these ticks, which are in order. If it finds one like `stop_at`, it may
+// leave out those after it.
+pub fn compare_frames(
+  folder: io.Folder,
+  show: Show,
+  slides: [Picture],
+  ticks: [Size],
+  stop_at: Likeness? = none,
+) -> List<Likeness> fails io.Error {
+  var bank = show.bank(), likenesses = List<Likeness>()
+  for batch in ticks.chunks(batch_size) {
+    found = compare_batch(folder, show, slides, batch, edit bank)
+    likenesses.extend(found)
+    if stop_at is some(likeness) and found.has(likeness) { break }
+  }
+
+  likenesses
+}
+
+fn compare_batch(
+  folder: io.Folder,
+  show: Show,
+  slides: [Picture],
+  batch: [Size],
+  edit bank: Bank,
+) -> List<Likeness> fails io.Error {
+  proved require bank.is_on_track()
+
+  claim bank.is_on_track()
+
+  var snapshots = List<Snapshot>()
+  for at in batch { snapshots.push(snapshot_at(edit bank, at)) }
+
+  cores.map(snapshots, snapshot => {
+    likeness_of(folder.read(frame_name(snapshot.at)), preview.draw(show.board, slides, snapshot))
+  })
+}
+
+fn likeness_of(file: [u8], frame: Picture) -> Likeness {
+  if file == png_write.encode(frame) { return :same }
+  found = png_read.decode(file) catch _ { return :unclear }
+  is_same_size = found.width == frame.width and found.height == frame.height
+  if is_same_size and found.rgb != frame.rgb { :different } else { :unclear }
 }

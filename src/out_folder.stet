@@ -7,7 +7,7 @@ import ./loading
 import ./out_names { loading_name, stamp_name, track_name }
 import ./picture { Picture }
 import ./rehearsal { Show }
-import ./stamp
+import ./stamp { Stamp }
 
 // Returns how many earlier frames stayed, apart from those that were drawn again.
 //
@@ -31,12 +31,12 @@ pub fn write(
   claim before io.Folder.save(_, _, _) { io.Folder.sync(out.frames, "") returned _ }
   claim before write_frames(_, _, _, _) { HeldFolder.save(out, stamp_name, _) returned _ }
 
-  show_stamp = stamp.of(show, slides)
-  staying: List<Size> = if keep_frames { frames_of_show(out, show, slides, show_stamp) } else { [] }
+  stamp = Stamp(show, slides)
+  staying: List<Size> = if keep_frames { frames_of_show(out, show, slides, stamp) } else { [] }
   out.top.remove(track_name)
   remove_frames(out.frames, Set.of(staying))
   out.frames.sync()
-  out.save(stamp_name, show_stamp)
+  out.save(stamp_name, stamp.line)
   write_frames(out.frames, show, slides, frames)
   out.check_has_frames()
   out.save(loading_name, loading.lists(show))

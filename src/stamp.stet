@@ -5,32 +5,48 @@ import xxh
 import ./picture { Picture }
 import ./rehearsal { Show }
 
-// Raise this when frames come to be drawn differently, so that the old ones aren't kept.
+// A stamp's form is the way that it's worked out. Today's is written as this number and a hash. The
+// first form, which earlier builds wrote, is a bare hash.
+const form_number = 2
+
+// This goes into the hash of either form. Raise it when frames come to be drawn differently, so
+// that the old ones aren't kept.
 const drawing_version = 1
 
 const hash_digits = 16
 
-// Returns a hash of all that decides the frames. A slide only counts by its slot and its pixels.
-pub fn of(show: Show, slides: [Picture]) -> Text {
-  pixels = pixel_hashes(slides)
+// A show's stamp, which is a hash of all that decides its frames.
+pub type Stamp {
+  pub readonly line: Text,  // in today's form, as it's saved
+  first_form: Text,
+}
+
+// Today a slide only counts by its slot and its pixels. The first form also depends on the order in
+// which the storyboard names its pictures, so one show can have many of those.
+pub fn Stamp.new(show: Show, slides: [Picture]) -> Stamp {
+  pixels = parallel.map(slides, slide => xxh.xxh64(slide.rgb))
   trays = show.loading.map(tray => tray.map(picture => pixels[picture]))
-  "2 {hash_of(show, "{trays}")}\n"
+  Stamp {
+    line: "{form_number} {hash_of(show, "{trays}")}\n",
+    first_form: "{hash_of(show, "{show.loading} {pixels}")}\n",
+  }
 }
 
-// The stamp that earlier builds wrote. It also depends on the order in which the storyboard names
-// its pictures, so one show can have many.
-pub fn first_form_of(show: Show, slides: [Picture]) -> Text {
-  "{hash_of(show, "{show.loading} {pixel_hashes(slides)}")}\n"
+// Which show a folder's stamp says that its frames are of.
+pub type Verdict =
+  | this_show
+  | another_show  // or else the stamp is damaged
+  | undecided     // they're all of one show, which may be this one in other words
+
+pub fn Stamp.judge(self, found: [u8]) -> Verdict {
+  if found == @line.bytes or found == @first_form.bytes { return :this_show }
+  if is_first_form(found) { :undecided } else { :another_show }
 }
 
-pub fn is_first_form(bytes: [u8]) -> Bool {
+fn is_first_form(bytes: [u8]) -> Bool {
   bytes.strip_suffix("\n") is some(digits)
     and digits.size == hash_digits
     and digits.all(digit => digit.to_digit(16) is not none)
-}
-
-fn pixel_hashes(slides: [Picture]) -> List<u64> {
-  parallel.map(slides, slide => xxh.xxh64(slide.rgb))
 }
 
 // `trays` says what's in each slot. A tray's size only matters on its way home.

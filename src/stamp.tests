@@ -33,7 +33,7 @@ fn stamp_of(text: Str, last_byte: u8 = 0) -> Text {
   var slides = board.pictures.map(_ => Picture.black(board.slide_width, board.slide_height))
   for index, edit slide in slides { slide.set(0, 0, [u8(index), 0, 0]) }
   slides[slides.size - 1].set(board.slide_width - 1, board.slide_height - 1, [0, 0, last_byte])
-  of(rehearsal.rehearse(board, plan.loading(), track_format.encode(plan.track)), slides)
+  Stamp(rehearsal.rehearse(board, plan.loading(), track_format.encode(plan.track)), slides).line
 }
 
 test "the stamp changes with the track, the trays or the equipment" {
@@ -74,6 +74,14 @@ test "the stamp stays through comments, new names, and a tray size that's never 
   expect stamp_of(show_text.replace(before, after)) == stamp_of(show_text)
 }
 
+test "only another stamp of the first form leaves the show undecided" {
+  stamp = Stamp { line: "2 0123456789abcdef\n", first_form: "fedcba9876543210\n" }
+  expect stamp.judge(each(stamp.line, stamp.first_form)) == :this_show
+  expect stamp.judge("0123456789abcdef\n") == :undecided
+  expect stamp.judge(each("2 fedcba9876543210\n", "fedcba9876543210\r\n", "fedcba987654321x\n", ""))
+    == :another_show
+}
+
 // Writes a sketch out in one of its many wordings. Lines at one time come in any order, and each
 // stack may have its own copy of a picture, such as a-2 for a.
 fn any_wording(sketch: Sketch, edit rng: random.Rng) -> Text {
@@ -106,7 +114,7 @@ fn contents_and_stamp(text: Str, shades: [u8; 5]) -> (Contents, Text) {
   })
 
   trays = show.loading.map(tray => tray.map(picture => copy slides[picture].rgb))
-  (Contents { track: show.track_bytes, trays }, of(show, slides))
+  (Contents { track: show.track_bytes, trays }, Stamp(show, slides).line)
 }
 
 test "stamps are the same just when the tracks and the pixels in each slot are" (
