@@ -107,7 +107,7 @@ test "a loop adds just the moves home, and fits from its soonest time and no soo
   drawn: Drawn,
   slots: Slots,
 ) {
-  sketch = drawn.sketch().fitted_for_loop(slots)
+  sketch = drawn.sketch().ending_in_black().fitted(slots)
   start = "tray {slots}\n{sketch.storyboard_text()}"
   once = planner.plan(storyboard_read.parse(start))
   soonest = soonest_in(start)

@@ -6,17 +6,15 @@ import system
 import ./clock { Span, Time }
 import ./frame_files { Frames }
 import ./held_folder
-import ./homing
 import ./mount
 import ./out_folder
 import ./out_names
 import ./picture { Picture }
-import ./planner
 import ./png_read
 import ./rehearsal { Show }
+import ./scheduler { Schedule, schedule }
 import ./storyboard { Storyboard }
 import ./storyboard_read
-import ./track_format
 
 // Schedules a slide show for a bank of projectors, and previews it.
 data Options {
@@ -88,40 +86,6 @@ fn read_slides(board: Storyboard, folder: Path, out: Path) -> List<Picture> fail
   })
 }
 
-// A show that fits, and for a loop, the soonest time at which it could have started again.
-data Schedule { show: Show, soonest_loop: Size? }
-
-fn schedule(take board: Storyboard) -> Schedule fails Stop {
-  proved require board.is_well_formed()
-
-  claim if succeeds {
-    result.show.board == board
-      and every slides in result.show.loading { slides.size <= board.tray_size }
-  }
-
-  claim if succeeds {
-    every cue in board.cues { result.show.shows(cue) }
-  }
-
-  var plan = planner.plan(board) catch trouble { fail :does_not_fit(trouble.describe(board)) }
-  var soonest_loop: Size? = none
-  if board.loops() {
-    plan.track = homing.looping_track(board, plan) catch late {
-      fail :does_not_fit(late.describe(board))
-    }
-
-    soonest_loop = homing.soonest_loop(board, plan)
-  }
-
-  track_bytes = track_format.encode(plan.track, board.animations)
-  show = rehearsal.rehearse(board, plan.loading(), track_bytes) catch flaw {
-    panic("the planner's own track failed its rehearsal: {flaw}")
-  }
-
-  proof rehearsal.every_cue_is_shown(show)
-  Schedule { show, soonest_loop }
-}
-
 // `kept` is none unless the run was asked to keep frames.
 fn summary(show: Show, frames: Frames, kept: Size?, soonest_loop: Size?) -> Text {
   cues = show.board.cues.size.with_noun("cue", "cues")
@@ -147,7 +111,10 @@ fn run(options: Options) fails Stop {
   out = options.out.path()
   board = read_storyboard(options.storyboard.path(), out)
   frames = options.frames(board)
-  Schedule { show, soonest_loop } = schedule(board)
+  Schedule { show, soonest_loop } = schedule(board) catch misfit {
+    fail :does_not_fit(misfit.report)
+  }
+
   slides = read_slides(show.board, options.pictures.path(), out)
   count = out_folder.write(
     held_folder.hold(out),

@@ -997,7 +997,7 @@ test "the two files play a loop again and again, at the soonest time in its summ
   set_time_limit(120s)
   with_tool(() => {
     write_dots()
-    sketch = drawn.sketch().fitted_for_loop(slots)
+    sketch = drawn.sketch().ending_in_black().fitted(slots)
     start = "slide 1x1\ntray {slots}\n{sketch.storyboard_text()}"
     write_file("show.txt", start + "20 loop")
     printed = run_command("show.txt art out --no-frames").stdout

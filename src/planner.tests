@@ -359,6 +359,6 @@ test "full trays may be reported where a loading that looks ahead would play the
     orders.push(Order { at, projector, command: :fade(1000, 1) })
   }
 
-  bytes = track_format.encode(Track { lead_in: 30, orders, end: 3500 })
+  bytes = track_format.encode(Track { lead_in: 30, orders, end: 3500 }, [])
   expect rehearsal.rehearse(storyboard_read.parse(text), [[0, 5], [1, 3], [2, 4]], bytes) succeeds
 }

@@ -1,7 +1,4 @@
-import ./planner
-import ./rehearsal
-import ./storyboard_read
-import ./track_format
+import ./scheduler { show_of }
 
 type Side = Int where 1 <= it <= 4
 
@@ -25,12 +22,11 @@ test "each stack's slide falls where the stack is aimed, with the panel below th
   for color, (x, y) in places { text.add("stack s{color} 2 at {x},{y}\n") }
   for color in 0..3 { text.add("0 s{color} cut ramp{color}\n") }
 
-  board = storyboard_read.parse(text)
-  plan = planner.plan(board)
-  var bank = rehearsal.rehearse(board, plan.loading(), track_format.encode(plan.track)).bank()
+  show = show_of(text)
+  var bank = show.bank()
   bank.run_through(7)
   slides = List.filled_by(3, color => ramp(width, height, color))
-  frame = draw(board, slides, Snapshot { at: 7, stations: bank.stations })
+  frame = draw(show.board, slides, Snapshot { at: 7, stations: bank.stations })
 
   right = max(places[0].0, max(places[1].0, places[2].0)) + width
   bottom = max(places[0].1, max(places[1].1, places[2].1)) + height

@@ -1,7 +1,8 @@
 import ./clock
 import ./homing
-import ./planner { Plan, Trouble }
-import ./sketches { Drawn, Name, Sketch }
+import ./planner
+import ./scheduler { show_of }
+import ./sketches { Drawn, Name }
 import ./storyboard
 import ./storyboard_read
 
@@ -11,7 +12,7 @@ const text = "stack s 2\n0 s cut a\n1 s dissolve 2 b\n6 s cut c"
 fn good_track() -> Track { planner.plan(storyboard_read.parse(text)).track }
 
 fn try_out(cues: Track, take loading: List<List<PictureId>> = [[0, 2], [1]]) {
-  _ = rehearse(storyboard_read.parse(text), loading, track_format.encode(cues))
+  _ = rehearse(storyboard_read.parse(text), loading, track_format.encode(cues, []))
 }
 
 test "the planner's track passes" { try_out(good_track()) }
@@ -75,10 +76,9 @@ test "light before 0:00 is caught" {
 }
 
 test "the right slide on the wrong stack is caught" {
-  board = storyboard_read.parse("stack s 1\nstack t 1\n0 s cut a\n0 t cut b")
-  bytes = track_format.encode(planner.plan(board).track)
-  expect rehearse(board, [[0], [1]], bytes) succeeds
-  expect rehearse(board, [[0], [0]], bytes) fails :wrong_light(0, 1)
+  show = show_of("stack s 1\nstack t 1\n0 s cut a\n0 t cut b")
+  expect rehearse(show.board, [[0], [1]], show.track_bytes) succeeds
+  expect rehearse(show.board, [[0], [0]], show.track_bytes) fails :wrong_light(0, 1)
 }
 
 test "bytes that aren't a track are caught" {
@@ -94,7 +94,7 @@ fn good_loop() -> Track {
 }
 
 fn try_loop(cues: Track) {
-  _ = rehearse(storyboard_read.parse(loop_text), [[0, 2], [1]], track_format.encode(cues))
+  _ = rehearse(storyboard_read.parse(loop_text), [[0, 2], [1]], track_format.encode(cues, []))
 }
 
 test "the planner's loop passes" { try_loop(good_loop()) }
@@ -131,39 +131,30 @@ test "a tray that stays away, or doesn't get all the way home, is caught" {
 test "a lamp that still glows as the track starts again is caught" {
   board = storyboard_read.parse("stack s 1\n0 s cut a\n1 s cut black\n1.69 loop")
   cues = Track { ..planner.plan(board).track, end: 139, loops: true }
-  expect rehearse(board, [[0]], track_format.encode(cues)) fails :not_at_rest
+  expect rehearse(board, [[0]], track_format.encode(cues, [])) fails :not_at_rest
 }
 
-// Rehearses as much of a sketch as the planner can fit.
-fn show_of(edit sketch: Sketch) -> Show? {
-  while not sketch.lines.is_empty() {
-    board = storyboard_read.parse(sketch.storyboard_text())
-    plan = planner.plan(board) catch trouble {
-      _ = sketch.lines.remove(trouble.cue.line - sketch.first_cue_line())
-      continue
-    }
-
-    return rehearse(board, plan.loading(), track_format.encode(plan.track))
+// Runs the bank through its next tick, `now`, and checks that no tray moves in the light.
+fn run_watching_trays(edit bank: Bank, now: Int) {
+  before = bank.stations
+  bank.run_through(now)
+  for index, station in bank.stations {
+    has_moved = station.projector.slot != before[index].projector.slot
+    if has_moved { expect before[index].projector.glow() == 0 }
+    if has_moved or station.projector.is_moving() { expect station.projector.glow() == 0 }
   }
-
-  none
 }
 
 // This watches from the audience, and shares none of the rehearsal's checks.
 test "whatever is planned lands on cue, and no tray moves in the light" (drawn: Drawn) {
-  var sketch = drawn.sketch()
-  show = show_of(edit sketch) else return
+  sketch = drawn.sketch().fitted()
+  if sketch.lines.is_empty() { return }
+
+  show = show_of(sketch.storyboard_text())
   steps = sketch.steps()
   var bank = show.bank()
   for now in 0..=show.board.end {
-    before = bank.stations
-    bank.run_through(now)
-    for index, station in bank.stations {
-      has_moved = station.projector.slot != before[index].projector.slot
-      if has_moved { expect before[index].projector.glow() == 0 }
-      if has_moved or station.projector.is_moving() { expect station.projector.glow() == 0 }
-    }
-
+    run_watching_trays(edit bank, now)
     for step in steps {
       if now != step.at + step.fade - 1 { continue }
       for name in Name.all {
@@ -192,29 +183,21 @@ test "every showing has the light of the show with `end`, and no tray moves in i
   slots: Slots,
   slack: Slack,
 ) {
-  start = "tray {slots}\n{drawn.sketch().fitted_for_loop(slots).storyboard_text()}"
+  start = "tray {slots}\n{drawn.sketch().ending_in_black().fitted(slots).storyboard_text()}"
   open = storyboard_read.parse(start)
   period = homing.soonest_loop(open, planner.plan(open)) + slack
 
-  ending = storyboard_read.parse("{start}{clock.format(period)} end")
-  plan = planner.plan(ending)
-  once = rehearse(ending, plan.loading(), track_format.encode(plan.track))
+  once = show_of("{start}{clock.format(period)} end")
+  looping = show_of("{start}{clock.format(period)} loop")
+  expect looping.loading == once.loading
 
-  board = storyboard_read.parse("{start}{clock.format(period)} loop")
-  bytes = track_format.encode(homing.looping_track(board, planner.plan(board)))
-  var bank = rehearse(board, plan.loading(), bytes).bank()
+  var bank = looping.bank()
   for showing in 0..3 {
     var expected = once.bank()
     for now in 0..period {
-      before = bank.stations
-      bank.run_through(showing * period + now)
+      run_watching_trays(edit bank, showing * period + now)
       expected.run_through(now)
       expect bank.stations.map(beam_from) == expected.stations.map(beam_from)
-      for index, station in bank.stations {
-        has_moved = station.projector.slot != before[index].projector.slot
-        if has_moved { expect before[index].projector.glow() == 0 }
-        if has_moved or station.projector.is_moving() { expect station.projector.glow() == 0 }
-      }
     }
   }
 }

@@ -151,21 +151,28 @@ pub fn Sketch.storyboard_text(self) -> Text {
   text
 }
 
-// Returns the sketch with each stack going to black at the end, and without the lines that don't
-// fit in trays of this size.
-pub fn Sketch.fitted_for_loop(self, slots: TraySize) -> Sketch {
+// Returns the sketch with a last line for each stack, which takes it to black, as a loop needs.
+pub fn Sketch.ending_in_black(self) -> Sketch {
   var sketch = self
   for stack, projectors in @stacks {
     sketch.lines.push(Line { stack: u8(stack), gap: 0, action: :dissolve(projectors, :black) })
   }
 
-  loop {
+  sketch
+}
+
+// Returns the sketch without the lines that the planner can't fit in trays of this size.
+pub fn Sketch.fitted(self, slots: TraySize = 80) -> Sketch {
+  var sketch = self
+  while not sketch.lines.is_empty() {
     board = Storyboard { ..storyboard_read.parse(sketch.storyboard_text()), tray_size: slots }
     _ = planner.plan(board) catch trouble {
       _ = sketch.lines.remove(trouble.cue.line - sketch.first_cue_line())
       continue
     }
 
-    return sketch
+    break
   }
+
+  sketch
 }

@@ -1,11 +1,7 @@
 import random
 import ./clock
-import ./homing
-import ./planner
-import ./rehearsal
+import ./scheduler { show_of }
 import ./sketches { Drawn, Name, Sketch }
-import ./storyboard_read
-import ./track_format
 
 // No tray moves, so the track doesn't depend on the travel or the afterglow.
 const show_text = """
@@ -26,14 +22,12 @@ const show_text = """
 
 // The slides are black, but for a first byte that tells them apart and the last byte of the last.
 fn stamp_of(text: Str, last_byte: u8 = 0) -> Text {
-  board = storyboard_read.parse(text)
-  var plan = planner.plan(board)
-  if board.loops() { plan.track = homing.looping_track(board, plan) }
-
+  show = show_of(text)
+  board = show.board
   var slides = board.pictures.map(_ => Picture.black(board.slide_width, board.slide_height))
   for index, edit slide in slides { slide.set(0, 0, [u8(index), 0, 0]) }
   slides[slides.size - 1].set(board.slide_width - 1, board.slide_height - 1, [0, 0, last_byte])
-  Stamp(rehearsal.rehearse(board, plan.loading(), track_format.encode(plan.track)), slides).line
+  Stamp(show, slides).line
 }
 
 test "the stamp changes with the track, the trays or the equipment" {
@@ -106,10 +100,8 @@ data Contents { track: List<u8>, trays: List<List<List<u8>>> }
 
 // `shades` has the one pixel of a, b and so on.
 fn contents_and_stamp(text: Str, shades: [u8; 5]) -> (Contents, Text) {
-  board = storyboard_read.parse("slide 1x1\n{text}")
-  plan = planner.plan(board)
-  show = rehearsal.rehearse(board, plan.loading(), track_format.encode(plan.track))
-  slides = board.pictures.map(name => {
+  show = show_of("slide 1x1\n{text}")
+  slides = show.board.pictures.map(name => {
     Picture { width: 1, height: 1, rgb: [shades[name[0] - 'a'], 0, 0] }
   })
 
@@ -121,7 +113,7 @@ test "stamps are the same just when the tracks and the pixels in each slot are" 
   drawn: Drawn,
   seed: u32,
 ) {
-  sketch = drawn.sketch().fitted_for_loop(80)
+  sketch = drawn.sketch().ending_in_black().fitted()  // The endings fit, so it always has a cue.
   var rng = random.new(seed), shades: [u8; 5] = [0, 1, 2, 3, 4]
   (contents, stamp) = contents_and_stamp(any_wording(sketch, edit rng), shades)
   for _ in 0..4 {

@@ -10,7 +10,7 @@ import ./track_format/words { Form, from_words, to_words }
 
 // The animations, in order of time, only say where to look for far repeats. A track has none
 // unless they make it shorter, since earlier players can't read them.
-pub fn encode(track: Track, animations: [Animation] = []) -> List<u8> {
+pub fn encode(track: Track, animations: [Animation]) -> List<u8> {
   form: Form = if track.loops { :looping } else { :once }
   words = to_words(form, track)
   folded = fold_repeats(form, words, RoundFinder(form, track.lead_in, words, animations))

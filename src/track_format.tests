@@ -8,7 +8,7 @@ import ./track { Order }
 fn track_of(text: Str) -> List<u8> {
   board = storyboard_read.parse(text)
   track = planner.plan(board).track
-  (bytes, near_only) = (encode(track, board.animations), encode(track))
+  (bytes, near_only) = (encode(track, board.animations), encode(track, []))
   expect decode(bytes) == track
   expect bytes.size < near_only.size or bytes == near_only
   bytes
@@ -27,7 +27,7 @@ test "the format, worked by hand" {
   }
 
   words: List<u8> = [0x0a, 0x18, 0x55, 0xa6, 0x1f, 0x0b, 0x60, 0x0c, 0x50, 0x09, 0x80, 0x01]
-  expect encode(track) == concat(["CUE1", [3], words])
+  expect encode(track, []) == concat(["CUE1", [3], words])
 }
 
 test "the format of a loop, worked by hand" {
@@ -42,7 +42,7 @@ test "the format of a loop, worked by hand" {
     loops: true,
   }
 
-  expect encode(track) == concat(["LOOP", [3], [12, 50, 19, 28, 70]])
+  expect encode(track, []) == concat(["LOOP", [3], [12, 50, 19, 28, 70]])
 }
 
 type Rounds = Int where 1 <= it <= 4
@@ -65,7 +65,7 @@ test "a track reads back as it was written" (
   // Only a loop has moves home, and it ends with a wait.
   loops = is_loop or orders.any(order => order.command is :home(_))
   track = Track { lead_in, orders, end: at + rest + Int(loops), loops }
-  expect decode(encode(track)) == track
+  expect decode(encode(track, [])) == track
 }
 
 test "what isn't a cue track is refused" {
@@ -154,5 +154,5 @@ test "animations that run at once only get far repeats if their rounds are in st
   start = "stack s 1\nstack t 2\n0 s animate 0.1 x20 {steps}\n0 t animate "
   expect track_of(start + "0.5 x180 a b").size < 1000
   expect track_of(start + "0.7 x130 a b")
-    == encode(planner.plan(storyboard_read.parse(start + "0.7 x130 a b")).track)
+    == encode(planner.plan(storyboard_read.parse(start + "0.7 x130 a b")).track, [])
 }
