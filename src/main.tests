@@ -932,20 +932,19 @@ fn write_dots() {
   }
 }
 
-// Runs the tool on a sketch, and takes out each line that it reports. Returns whether any are left.
-fn write_show(edit sketch: Sketch, slots: Slots) -> Bool {
+// Runs the tool on a sketch, and takes out each line that it reports. Returns what's left.
+fn write_show(whole: Sketch, slots: Slots) -> Sketch {
   write_dots()
-  while not sketch.lines.is_empty() {
-    write_file("show.txt", "slide 1x1\ntray {slots}\n{sketch.storyboard_text()}")
+  settings = "slide 1x1\ntray {slots}\n"
+  whole.without_troubled_lines(sketch => {
+    write_file("show.txt", settings + sketch.storyboard_text())
     run = run_command("show.txt art out --every {clock.format(frame_step)}")
-    if run.exit_code == 0 { return true }
+    if run.exit_code == 0 { return none }
 
     expect run.exit_code == 1 and read_file("out/loading.txt") is none
     line = run.stderr.trim_prefix("slideshow: line ").cut(':').0.to_int() else panic("no line")
-    _ = sketch.lines.remove(line - 2 - sketch.first_cue_line())
-  }
-
-  false
+    line - settings.lines().size
+  })
 }
 
 fn check_levels(bank: [Unit], stack_count: Size, steps: [Step], now: Int) {
@@ -969,8 +968,8 @@ test "trays filled from loading.txt play cues.bin as the storyboard and the fram
   slots: Slots,
 ) with scenarios {
   with_tool(() => {
-    var sketch = drawn.sketch()
-    if not write_show(edit sketch, slots) { return }
+    sketch = write_show(drawn.sketch(), slots)
+    if sketch.lines.is_empty() { return }
 
     (some(bytes), some(lists)) = written_show() else panic("a file is missing")
     timing = Timing { travel: sketch.travel, warmup: sketch.warmup, afterglow: sketch.afterglow }

@@ -1,5 +1,5 @@
 import ./rehearsal
-import ./sketches { Drawn, Name, Sketch, Step }
+import ./sketches { Drawn, Name, Sketch, Step, usual_slots }
 import ./storyboard { TraySize }
 import ./storyboard_read
 import ./track_format
@@ -163,34 +163,35 @@ fn ways_to_show(bank: [Gate], name: Name, at: Int) -> List<List<Gate>> {
   ways
 }
 
-// Returns the position among the sketch's steps of the cue that's reported, and its problem.
-fn report_on(sketch: Sketch, slots: TraySize) -> (Size, Problem)? {
-  board = Storyboard { ..storyboard_read.parse(sketch.storyboard_text()), tray_size: slots }
-  planned = plan(board) catch trouble {
-    line = trouble.cue.line - sketch.first_cue_line()
-    index = sketch.steps().find_where(step => step.line == line and step.at == trouble.cue.at)
-    return (index else panic("the sketch has no such cue"), trouble.problem)
-  }
-
-  expect planned.loading().all(tray => tray.size <= slots)
-  none
+// The position of the troubled cue among the sketch's steps.
+fn step_of(trouble: Trouble, sketch: Sketch) -> Size {
+  line = trouble.cue.line - sketch.first_cue_line()
+  sketch.steps().find_where(step => step.line == line and step.at == trouble.cue.at)
+    else panic("the sketch has no such cue")
 }
 
 // Each line that's in trouble is taken out in turn, so that one show tries many reports.
+fn check_each_report(drawn: Drawn, slots: TraySize, check: fn(Sketch, Trouble?)) {
+  _ = drawn.sketch().without_troubled_lines(sketch => {
+    trouble = sketch.trouble(slots)
+    check(sketch, trouble)
+    trouble?.cue.line
+  })
+}
+
 test "the cue that's reported is the first that no loading could fit" (drawn: Drawn) {
-  var sketch = drawn.sketch()
-  while not sketch.lines.is_empty() {
+  check_each_report(drawn, 999, (sketch, report) => {
     steps = sketch.steps()
-    (index, problem) = report_on(sketch, 999) else {
+    trouble = report else {
       expect most_steps_that_fit(sketch) == steps.size
       return
     }
 
+    index = step_of(trouble, sketch)
     expect index == most_steps_that_fit(sketch)
-    expect (problem is :overlap(_)) == overlaps(steps[index], steps[..index])
-    expect problem is not :trays_full(_)
-    _ = sketch.lines.remove(steps[index].line)
-  }
+    expect (trouble.problem is :overlap(_)) == overlaps(steps[index], steps[..index])
+    expect trouble.problem is not :trays_full(_)
+  })
 }
 
 // Returns the problem with a cue if it's moved to `at`, and its stack has only these cues before
@@ -210,32 +211,22 @@ fn problem_if_moved(board: Storyboard, earlier: [Cue], cue: Cue, at: Time) -> Pr
 test "a cue that's moved to the time in its report is rid of that trouble, and no sooner" (
   drawn: Drawn,
 ) {
-  var sketch = drawn.sketch()
-  while not sketch.lines.is_empty() {
-    board = storyboard_read.parse(sketch.storyboard_text())
-    _ = plan(board) catch trouble {
-      Trouble { cue, problem } = trouble
-      index = board.cues.find(cue) else panic("the board has no such cue")
-      time: Size? = match problem {
-        :too_soon(_, until) => until
-        // If an animation has steps still to come, they may be in trouble too.
-        :overlap(line) if board.cues[index..].all(later => later.line != line) =>
-          board.end_of_line(line)
-        else => none
-      }
-
-      if time is some(until) {
-        earlier = board.cues[..index].filter(other => other.stack == cue.stack)
-        expect problem_if_moved(board, earlier, cue, until - 1) == problem
-        expect problem_if_moved(board, earlier, cue, until) != problem
-      }
-
-      _ = sketch.lines.remove(cue.line - sketch.first_cue_line())
-      continue
+  check_each_report(drawn, usual_slots, (sketch, report) => {
+    Trouble { cue, problem } = report else return
+    board = sketch.board(usual_slots)
+    index = board.cues.find(cue) else panic("the board has no such cue")
+    until = match problem {
+      :too_soon(_, ready) => ready
+      // If an animation has steps still to come, they may be in trouble too.
+      :overlap(line) if board.cues[index..].all(later => later.line != line) =>
+        board.end_of_line(line)
+      else => return
     }
 
-    return
-  }
+    earlier = board.cues[..index].filter(other => other.stack == cue.stack)
+    expect problem_if_moved(board, earlier, cue, until - 1) == problem
+    expect problem_if_moved(board, earlier, cue, until) != problem
+  })
 }
 
 type Few = Int where 1 <= it <= 9
@@ -318,22 +309,18 @@ test "full trays are reported just when and where the emptiest-first loading run
   drawn: Drawn,
   slots: Slots,
 ) {
-  var sketch = drawn.sketch()
-  while not sketch.lines.is_empty() {
-    report = report_on(sketch, slots)
-    expect report.map(((index, problem)) => (index, problem is :trays_full(_)))
-      == first_left_out(sketch, slots)
+  check_each_report(drawn, slots, (sketch, report) => {
+    found = report.map(trouble => (step_of(trouble, sketch), trouble.problem is :trays_full(_)))
+    expect found == first_left_out(sketch, slots)
 
-    (index, problem) = report else return
-    if problem is :trays_full(_) {
+    (index, are_trays_full) = found else return
+    if are_trays_full {
       expect index <= most_steps_that_fit(sketch)
     } else {
       // Small trays are never mistaken for too few projectors.
       expect index == most_steps_that_fit(sketch)
     }
-
-    _ = sketch.lines.remove(sketch.steps()[index].line)
-  }
+  })
 }
 
 // This is rule 4's exception. The planner doesn't see that `a` comes back, and loads it twice.

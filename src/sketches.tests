@@ -2,7 +2,7 @@
 // back and projectors are often only just in time.
 import random
 import ./clock
-import ./planner
+import ./planner { Trouble }
 import ./storyboard { Storyboard, TraySize }
 import ./storyboard_read
 
@@ -161,18 +161,31 @@ pub fn Sketch.ending_in_black(self) -> Sketch {
   sketch
 }
 
-// Returns the sketch without the lines that the planner can't fit in trays of this size.
-pub fn Sketch.fitted(self, slots: TraySize = 80) -> Sketch {
+// Tries the sketch, takes out the line that's in trouble, and so on until none is or none is left.
+// `attempt` returns that line's number in `storyboard_text`.
+pub fn Sketch.without_troubled_lines(self, attempt: fn(Sketch) -> Int?) -> Sketch {
   var sketch = self
-  while not sketch.lines.is_empty() {
-    board = Storyboard { ..storyboard_read.parse(sketch.storyboard_text()), tray_size: slots }
-    _ = planner.plan(board) catch trouble {
-      _ = sketch.lines.remove(trouble.cue.line - sketch.first_cue_line())
-      continue
-    }
-
-    break
+  while not sketch.lines.is_empty() and attempt(sketch) is some(line) {
+    _ = sketch.lines.remove(line - sketch.first_cue_line())
   }
 
   sketch
+}
+
+pub const usual_slots = 80
+
+pub fn Sketch.board(self, slots: TraySize) -> Storyboard {
+  Storyboard { ..storyboard_read.parse(@storyboard_text()), tray_size: slots }
+}
+
+// What the planner reports, with trays of this size.
+pub fn Sketch.trouble(self, slots: TraySize) -> Trouble? {
+  plan = planner.plan(@board(slots)) catch Trouble(trouble) { return trouble }
+  expect plan.loading().all(tray => tray.size <= slots)
+  none
+}
+
+// Returns the sketch without the lines that the planner can't fit.
+pub fn Sketch.fitted(self, slots: TraySize = usual_slots) -> Sketch {
+  @without_troubled_lines(sketch => sketch.trouble(slots)?.cue.line)
 }
