@@ -6,50 +6,16 @@ import server/scenarios {
   start_command, write_file,
 }
 import ./booth { Unit }
+import ./end_to_end/machine {
+  add_frames, black_summary, files_in, files_in_out, flat_png, frames_in_out, fresh_frames,
+  looping_show, paint, refusal, reword_show, screen_at, show_text, two_stacks, with_tool,
+  written_show,
+}
 import ./light { Beam }
 import ./picture { Color }
 import ./png_write
 import ./projector { Timing }
 import ./sketches { Drawn, Name, Sketch, Step, level_wanted }
-import ./storyboard_read
-
-const show_text = """
-  slide 2x2
-  stack left 2
-  stack right 2 at 1,0
-  0 left cut a.png
-  1 left dissolve 1 b.png
-  1 right cut a.png
-  4 left cut c.png
-  5 end
-  """
-
-fn flat_png(color: Color) -> List<u8> {
-  png_write.encode(Picture { width: 1, height: 1, rgb: copy color[..] })
-}
-
-fn with_tool(scene: fn()) {
-  (red, green, blue) = (flat_png([255, 0, 0]), flat_png([0, 255, 0]), flat_png([0, 0, 255]))
-  files: List<(Str, [u8])> = [
-    ("show.txt", show_text.bytes),
-    ("other.txt", "slide 2x2\nstack s 1\n0 s cut c.png\n1 end".bytes),
-    ("art/a.png", red),
-    ("art/b.png", green),
-    ("art/c.png", blue),
-  ]
-
-  scenarios.run(main, autostart: false, files: files, scene)
-}
-
-// The left stack's own column, the one that the stacks share, and the right stack's own.
-fn screen_at(tick: Int) -> List<Color>? {
-  frame = png_read.decode(try read_file_bytes("out/frames/{tick.zero_pad(8)}.png"))
-  List.filled_by(3, x => frame.get(x, 1))
-}
-
-fn refusal(exit_code: u8, message: Str) -> CommandResult {
-  CommandResult { exit_code, stderr: "slideshow: {message}\n" }
-}
 
 test "a show's loading lists and cue track are written" with scenarios {
   with_tool(() => {
@@ -175,11 +141,6 @@ test "a show that doesn't fit exits with 1, and writes nothing" with scenarios {
 
     expect read_file("out/loading.txt") is none and read_file_bytes("out/cues.bin") is none
   })
-}
-
-// The first tray has a and c. It's dark at 0:05.40, and home at 0:06.60.
-fn looping_show(time: Str) -> Text {
-  show_text.replace("5 end", "5 left cut black\n5 right cut black\n{time} loop")
 }
 
 test "a loop's lists and summary say how often it repeats" with scenarios {
@@ -420,10 +381,6 @@ test "two runs into one folder act as if one came after the other" with scenario
   with_tool(() => check_concurrent("show.txt art out --every 4", "other.txt art out --every 1"))
 }
 
-fn written_show() -> (List<u8>?, Text?) {
-  (read_file_bytes("out/cues.bin"), read_file("out/loading.txt"))
-}
-
 test "whatever fails, a track is only found beside its own loading lists" with scenarios {
   with_tool(() => {
     expect run_command("show.txt art out --every 4").exit_code == 0
@@ -436,16 +393,6 @@ test "whatever fails, a track is only found beside its own loading lists" with s
     expect found.0 is none or found == first or found == second
   })
 }
-
-// Every file in a folder, even the hidden ones, by its path from there.
-fn files_in(folder: Str) -> List<(Text, List<u8>)> {
-  files = main_host().edit_disk(disk => disk.files.map((path, bytes) => (copy path, copy bytes)))
-  files
-    .filter_map(((path, bytes)) => (copy try path.strip_prefix("{folder}/"), copy bytes))
-    .sorted()
-}
-
-fn files_in_out() -> List<(Text, List<u8>)> { files_in("out") }
 
 test "whatever fails, the next run leaves just what it would in a new folder" with scenarios {
   with_tool(() => {
@@ -460,9 +407,6 @@ test "whatever fails, the next run leaves just what it would in a new folder" wi
     expect files_in_out() == fresh
   })
 }
-
-const black_summary =
-  "1 cue in 0:05.00, with 0 slides in 0 trays\ncue track: 7 bytes, 1.4 a second\npreview: "
 
 test "a preview is built up a piece at a time" with scenarios {
   with_tool(() => {
@@ -497,13 +441,6 @@ test "a loop's frames from later showings are kept" with scenarios {
       == CommandResult { stdout: "{black_summary}2 frames, and 3 kept\n{loop_line}" }
     expect read_file("out/frames/notes.txt") == "Look at the restart.\n"
   })
-}
-
-// Runs the tool with --keep-frames, and returns what its summary says of the preview.
-fn add_frames(options: Str) -> Text {
-  run = run_command("show.txt art out --keep-frames {options}")
-  expect run.exit_code == 0 and run.stderr == ""
-  run.stdout.lines()[2].trim_prefix("preview: ")
 }
 
 test "a kept frame isn't drawn again, and a chosen one is" with scenarios {
@@ -570,29 +507,6 @@ test "frames are kept when the stacks get new names, and not when one is moved" 
       }
     }
   })
-}
-
-const two_stacks = """
-  slide 2x2
-  stack left 2
-  stack right 2 at 1,0
-  0 left cut a.png
-  0 right cut b.png
-  2 right cut a.png
-  4 left cut c.png
-  5 end
-  """
-
-// Edits `two_stacks` in each of two ways that leave it the same show.
-fn reword_show() {
-  (before, after) = each(
-    ("0 left cut a.png\n0 right cut b.png", "0 right cut b.png\n0 left cut a.png"),
-    ("right cut a.png", "right cut copy.png"),
-  )
-
-  expect two_stacks.contains(before)
-  write_file("art/copy.png", flat_png([255, 0, 0]))
-  write_file("show.txt", two_stacks.replace(before, after))
 }
 
 test "frames are kept when lines are swapped, or a stack gets a copy of a picture" with scenarios {
@@ -719,22 +633,6 @@ type Pace = Int where 1 <= it <= 3
 data Run { keep: Bool, no_frames: Bool, from: Seconds, span: Seconds, pace: Pace }
 type Change = run(Run) | retouch
 type Changes = List<Change> where it.size <= 6
-
-fn frames_in_out() -> List<(Text, List<u8>)> {
-  files_in_out().filter(file => file.0.starts_with("frames/"))
-}
-
-// Two pictures for a.png, which is in every frame. The track and the lists don't tell them apart.
-fn paint(is_retouched: Bool) {
-  write_file("art/a.png", flat_png([255, 0, if is_retouched { 255 } else { 0 }]))
-}
-
-// The frame for each second of the show, as a run without the option draws it.
-fn fresh_frames(is_retouched: Bool) -> List<(Text, List<u8>)> {
-  paint(is_retouched)
-  expect run_command("show.txt art out --every 1").exit_code == 0
-  frames_in_out()
-}
 
 test "the folder and the counts agree with a plain list of times" (changes: Changes)
     with scenarios {
