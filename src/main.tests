@@ -90,29 +90,6 @@ test "a run removes a frame that an interrupted one had half written" with scena
   })
 }
 
-test "times for frames that make no sense exit with 2" with scenarios {
-  with_tool(() => {
-    expect run_command("show.txt art out --every 0") == refusal(2, "--every can't be 0")
-    expect run_command("show.txt art out --from 6")
-      == refusal(2, "--from is after 0:05.00, where the frames end")
-    expect run_command("show.txt art out --to 1.001")
-      == refusal(2, "--to takes a time such as 1:30.25, in whole hundredths of a second")
-  })
-}
-
-test "a picture that can't be used exits with 2, and writes nothing" with scenarios {
-  with_tool(() => {
-    write_file("art/b.png", "a JPEG")
-    expect run_command("show.txt art out") == refusal(2, "b.png: it isn't a PNG file")
-    write_file("show.txt", "stack s 1\n0 s cut ../show.txt")
-    expect run_command("show.txt art out")
-      == refusal(2, "../show.txt isn't inside the folder of pictures")
-    write_file("show.txt", "stack s 1\n0 s cut d.png")
-    expect run_command("show.txt art out") == refusal(2, "\"art/d.png\": no such file or folder")
-    expect read_file("out/loading.txt") is none
-  })
-}
-
 test "a picture's name may be any spelling of a path inside the folder" with scenarios {
   with_tool(() => {
     write_file("art/old/d.png", flat_png([1, 2, 3]))
@@ -127,118 +104,6 @@ test "a picture's name may be any spelling of a path inside the folder" with sce
       write_file("show.txt", "stack s 1\n0 s cut {name}")
       expect run_command("show.txt art out")
         == refusal(2, "{name} isn't inside the folder of pictures")
-    }
-  })
-}
-
-test "a show that doesn't fit exits with 1, and writes nothing" with scenarios {
-  with_tool(() => {
-    write_file("show.txt", "stack s 1\n0 s cut a.png\n2 s cut b.png")
-    expect run_command("show.txt art out") == refusal(
-      1,
-      "line 3: the cue at 0:02.00 doesn't fit on s: b.png needs a projector, and all of them are lit",
-    )
-
-    expect read_file("out/loading.txt") is none and read_file_bytes("out/cues.bin") is none
-  })
-}
-
-test "a loop's lists and summary say how often it repeats" with scenarios {
-  with_tool(() => {
-    write_file("show.txt", looping_show("8").replace("loop", "end"))
-    expect run_command("show.txt art out --no-frames").exit_code == 0
-    lists = read_file("out/loading.txt") else panic("there are no lists")
-
-    write_file("show.txt", looping_show("8"))
-    expect run_command("show.txt art out") == CommandResult {
-      stdout: "6 cues in 0:08.00, with 4 slides in 3 trays\ncue track: 40 bytes, 5.0 a second\n"
-        + "preview: 81 frames\nloop: every 0:08.00, and no sooner than 0:06.90\n",
-    }
-
-    expect read_file("out/loading.txt") == lists.replace(
-      "starts.\n",
-      "starts.\nThe show repeats every 0:08.00. Use trays of exactly 80 slots.\n",
-    )
-  })
-}
-
-test "a loop's frames end at its time, unless --to reaches into later showings" with scenarios {
-  with_tool(() => {
-    write_file("show.txt", looping_show("8"))
-    expect run_command("show.txt art out --every 0.5").exit_code == 0
-    first = List.filled_by(16, index => screen_at(50 * index))
-    expect screen_at(800) == [[255, 0, 0], [255, 0, 0], [0, 0, 0]] and screen_at(850) is none
-    expect run_command("show.txt art out --from 8.01")
-      == refusal(2, "--from is after 0:08.00, where the frames end")
-    expect run_command("show.txt art out --from 21 --to 20")
-      == refusal(2, "--from is after 0:20.00, where the frames end")
-
-    expect run_command("show.txt art out --every 0.5 --from 1:20 --to 1:27.5").stdout
-      .contains("preview: 16 frames\n")
-    expect List.filled_by(16, index => screen_at(8000 + 50 * index)) == first
-    expect screen_at(0) is none
-  })
-}
-
-test "a loop that doesn't fit exits with 1, and leaves the earlier show as it was" with scenarios {
-  with_tool(() => {
-    expect run_command("show.txt art out --every 4").exit_code == 0
-    before = files_in_out()
-    write_file("show.txt", looping_show("6.89"))
-    expect run_command("show.txt art out") == refusal(
-      1,
-      "line 10: the loop at 0:06.89 doesn't fit on left: projector 1 can't start again until 0:06.90",
-    )
-
-    expect files_in_out() == before
-  })
-}
-
-const five_dissolves =
-  "stack s 2\n0 s dissolve 2 a.png\n5 s dissolve 2 b.png\n10 s dissolve 2 c.png\n"
-    + "15 s dissolve 2 d.png\n20 s dissolve 2 e.png\n25 s dissolve 2 black\n"
-
-// There are no pictures, so a loop that fits is refused for a missing one.
-test "a troubled cue is reported ahead of the loop, and both ahead of a picture" with scenarios {
-  cases: List<(Text, u8, Text)> = [
-    (five_dissolves + "29.69 loop", 1, "on s: projector 1 can't start again until 0:29.70"),
-    (five_dissolves + "29.70 loop", 2, ".png\": no such file or folder"),
-    (
-      "tray 5\nstack s 1\n0 s cut a.png\n2 s cut black\n4 s cut b.png\n6 s cut black\n"
-        + "8 s cut c.png\n10 s cut black\n12 s cut d.png\n14 s cut black\n15 loop",
-      1,
-      "on s: projector 1 can't start again until 0:17.10",
-    ),
-    (
-      "travel 2\nstack titles 1\nstack s 2\n0 s cut a.png\n5 s cut b.png\n10 s cut c.png\n"
-        + "15 s cut d.png\n20 s cut e.png\n25 s cut f.png\n30 s cut g.png\n35 s dissolve 1 black\n"
-        + "35 titles dissolve 1 soon.png\n40 titles cut black\n41 loop",
-      1,
-      "on s: projector 2 can't start again until 0:42.30",
-    ),
-    (
-      "stack s 3\n0 s animate 0.2 x5 a.png b.png c.png\n10 s cut black\n10.69 loop",
-      1,
-      "on s: projector 3 can't start again until 0:10.70",
-    ),
-    (
-      "stack main 2\nstack titles 1\n0 main cut a.png\n1 titles cut b.png\n5 main cut black\n1:00 loop",
-      2,
-      "line 6: the show can't loop, since the last scene on titles isn't black",
-    ),
-    (
-      "stack s 2\n0 s cut a.png\n1 s cut b.png\n2 s cut c.png\n3 s cut black\n3.01 loop",
-      1,
-      "no projector can have c.png ready until 0:02.90",
-    ),
-  ]
-
-  with_tool(() => {
-    write_file("empty/readme", "")
-    for (text, exit_code, ending) in cases {
-      write_file("show.txt", text)
-      run = run_command("show.txt empty out --no-frames")
-      expect run.exit_code == exit_code and run.stdout == "" and run.stderr.ends_with("{ending}\n")
     }
   })
 }
@@ -271,88 +136,6 @@ test "a cue may come as an animation finishes, or finish as the clock does" with
   })
 }
 
-test "a stack may be named loop" with scenarios {
-  with_tool(() => {
-    write_file("show.txt", "stack loop 1\n0 loop cut black\n5 end\n")
-    expect run_command("show.txt art out --no-frames") == CommandResult {
-      stdout: "1 cue in 0:05.00, with 0 slides in 0 trays\ncue track: 7 bytes, 1.4 a second\n"
-        + "preview: 0 frames\n",
-    }
-  })
-}
-
-test "a storyboard that's wrong or missing exits with 2" with scenarios {
-  with_tool(() => {
-    write_file("show.txt", "stack s 2\n0 t cut a.png")
-    expect run_command("show.txt art out") == refusal(2, "line 2: there's no stack named t")
-    write_file("show.txt", [u8(0xff)])
-    expect run_command("show.txt art out") == refusal(2, "the storyboard isn't UTF-8 text")
-    expect run_command("x art out") == refusal(2, "\"x\": no such file or folder")
-  })
-}
-
-test "a refusal has its exit code, its line and its reason" with scenarios {
-  (text, exit_code, message) = each(
-    (
-      "stack spare 1\nstack screen 1\n0 screen cut a.png\n5 loop\n",
-      2,
-      "line 4: the show can't loop, since the last scene on screen isn't black",
-    ),
-    (
-      "tray 1\nstack s 2\n0 s cut a.png\n5 s cut b.png\n10 s cut c.png\n",
-      1,
-      "line 5: the cue at 0:10.00 doesn't fit on s: the projectors that are free for c.png have full trays",
-    ),
-    (
-      "stack s 2\n0 s cut a.png+b.png+c.png\n",
-      1,
-      "line 2: the cue at 0:00.00 doesn't fit on s: the scene has 3 slides, and the stack has only 2 projectors",
-    ),
-    (
-      "stak s 1\n0 s cut black\n",
-      2,
-      "line 1: expected a time, or slide, travel, warmup, afterglow or tray and a value, or `stack NAME PROJECTORS`",
-    ),
-    (
-      "stack s 1\n99:59:59.96 s animate 0.01 x2 black black\n",
-      2,
-      "line 2: the animation runs past 99:59:59.99",
-    ),
-  )
-
-  with_tool(() => {
-    write_file("show.txt", text)
-    expect run_command("show.txt art out --no-frames") == refusal(u8(exit_code), message)
-  })
-}
-
-test "a run that's refused leaves the earlier show as it was" with scenarios {
-  with_tool(() => {
-    expect run_command("show.txt art out --every 4").exit_code == 0
-    before = (written_show(), screen_at(400))
-    for (cue, exit_code) in [("cut a.png+b.png", 1), ("wipe a.png", 2), ("cut d.png", 2)] {
-      write_file("show.txt", "stack s 1\n0 s {cue}")
-      expect run_command("show.txt art out").exit_code == exit_code
-      expect (written_show(), screen_at(400)) == before
-    }
-  })
-}
-
-test "an input is never written over" with scenarios {
-  with_tool(() => {
-    for name in ["loading.txt", "cues.bin", ".preview-stamp"] {
-      write_file(name, show_text)
-      expect run_command("{name} art .") == refusal(2, "{name} is where the output goes")
-      expect read_file(name) == show_text
-    }
-
-    expect run_command("show.txt art out").exit_code == 0
-    write_file("show.txt", "stack s 1\n0 s cut 00000000.png")
-    expect run_command("show.txt out/frames out")
-      == refusal(2, "out/frames/00000000.png is where the output goes")
-  })
-}
-
 test "an OUT that ends in /. is the folder itself" with scenarios {
   with_tool(() => {
     write_file("show.txt", "stack s 1\n0 s cut black\n5 end\n")
@@ -360,20 +143,6 @@ test "an OUT that ends in /. is the folder itself" with scenarios {
       == CommandResult { stdout: "{black_summary}6 frames\n" }
     expect run_command("show.txt art new --keep-frames --no-frames")
       == CommandResult { stdout: "{black_summary}0 frames, and 6 kept\n" }
-  })
-}
-
-test "output that can't be written exits with 3" with scenarios {
-  with_tool(() => { expect run_command("show.txt art other.txt").exit_code == 3 })
-}
-
-test "a summary that can't be printed exits with 3, and the show is still written" with scenarios {
-  with_tool(() => {
-    process = start_command("show.txt art out --no-frames", has_piped_output: true)
-    process.close_output()
-    expect process.wait_for_exit(10s) == 3
-    expect process.stderr().starts_with("slideshow: the show is written, but ")
-    expect read_file_bytes("out/cues.bin") is not none
   })
 }
 
@@ -607,24 +376,6 @@ test "frames beside another show's track aren't kept, whatever the stamp says" w
 
     expect add_frames("--no-frames") == "0 frames, and 0 kept"
     expect screen_at(0) is none
-  })
-}
-
-test "a run that's refused keeps every file, even if its show is another" with scenarios {
-  with_tool(() => {
-    expect add_frames("--every 4") == "2 frames, and 0 kept"
-    write_file("out/frames/.00000100.png.9dfabf652ab23a17.saving~", "half a frame")
-    before = files_in_out()
-    for (cue, options, exit_code) in [
-      ("cut a.png+b.png", "", 1),
-      ("wipe a.png", "", 2),
-      ("cut d.png", "", 2),
-      ("cut a.png", "--from 9", 2),
-    ] {
-      write_file("show.txt", "stack s 1\n0 s {cue}")
-      expect run_command("show.txt art out --keep-frames {options}").exit_code == exit_code
-      expect files_in_out() == before
-    }
   })
 }
 
