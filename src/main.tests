@@ -1,7 +1,9 @@
 // Ordinary runs of the real main, on a simulated machine. end_to_end/ has a file for each other
 // subject.
 import server/scenarios { CommandResult, read_file, read_file_bytes, run_command, write_file }
-import ./end_to_end/machine { black_summary, flat_png, refusal, screen_at, show_text, with_tool }
+import ./end_to_end/machine {
+  black_show, black_summary, flat_png, refusal, screen_at, show_text, with_tool,
+}
 
 test "a show's loading lists and cue track are written" with scenarios {
   with_tool(() => {
@@ -124,7 +126,7 @@ test "a cue may come as an animation finishes, or finish as the clock does" with
 
 test "an OUT that ends in /. is the folder itself" with scenarios {
   with_tool(() => {
-    write_file("show.txt", "stack s 1\n0 s cut black\n5 end\n")
+    write_file("show.txt", black_show)
     expect run_command("show.txt art new/. --every 1")
       == CommandResult { stdout: "{black_summary}6 frames\n" }
     expect run_command("show.txt art new --keep-frames --no-frames")

@@ -1,13 +1,13 @@
 // Which frames stay with --keep-frames.
 import server/scenarios { CommandResult, read_file, run_command, write_file }
 import ./machine {
-  add_frames, black_summary, files_in_out, flat_png, frames_in_out, fresh_frames, paint, refusal,
-  reword_show, screen_at, show_text, two_stacks, with_tool,
+  add_frames, black_show, black_summary, files_in_out, flat_png, frames_in_out, fresh_frames, paint,
+  refusal, reword_show, screen_at, show_text, two_stacks, with_tool,
 }
 
 test "a preview is built up a piece at a time" with scenarios {
   with_tool(() => {
-    write_file("show.txt", "stack s 1\n0 s cut black\n5 end\n")
+    write_file("show.txt", black_show)
     for (options, expected) in [
       ("--every 1", CommandResult { stdout: "{black_summary}6 frames\n" }),
       (
@@ -29,7 +29,7 @@ test "a preview is built up a piece at a time" with scenarios {
 
 test "a loop's frames from later showings are kept" with scenarios {
   with_tool(() => {
-    write_file("show.txt", "stack s 1\n0 s cut black\n5 loop\n")
+    write_file("show.txt", black_show.replace("end", "loop"))
     write_file("out/frames/notes.txt", "Look at the restart.\n")
     loop_line = "loop: every 0:05.00, and no sooner than 0:00.01\n"
     expect run_command("show.txt art out --keep-frames --from 6 --to 7 --every 0.5")

@@ -1,6 +1,6 @@
 // Shows that end in `loop`.
 import server/scenarios { CommandResult, read_file, run_command, write_file }
-import ./machine { files_in_out, looping_show, refusal, screen_at, with_tool }
+import ./machine { black_summary, files_in_out, looping_show, refusal, screen_at, with_tool }
 
 test "a loop's lists and summary say how often it repeats" with scenarios {
   with_tool(() => {
@@ -105,9 +105,7 @@ test "a troubled cue is reported ahead of the loop, and both ahead of a picture"
 test "a stack may be named loop" with scenarios {
   with_tool(() => {
     write_file("show.txt", "stack loop 1\n0 loop cut black\n5 end\n")
-    expect run_command("show.txt art out --no-frames") == CommandResult {
-      stdout: "1 cue in 0:05.00, with 0 slides in 0 trays\ncue track: 7 bytes, 1.4 a second\n"
-        + "preview: 0 frames\n",
-    }
+    expect run_command("show.txt art out --no-frames")
+      == CommandResult { stdout: "{black_summary}0 frames\n" }
   })
 }

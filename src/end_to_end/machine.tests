@@ -47,6 +47,9 @@ pub fn reword_show() {
   write_file("show.txt", two_stacks.replace(before, after))
 }
 
+// A show that needs no pictures, and its summary as far as the count of frames.
+pub const black_show = "stack s 1\n0 s cut black\n5 end\n"
+
 pub const black_summary =
   "1 cue in 0:05.00, with 0 slides in 0 trays\ncue track: 7 bytes, 1.4 a second\npreview: "
 
@@ -71,6 +74,7 @@ pub fn refusal(exit_code: u8, message: Str) -> CommandResult {
   CommandResult { exit_code, stderr: "slideshow: {message}\n" }
 }
 
+// The track and the loading lists.
 pub fn written_show() -> (List<u8>?, Text?) {
   (read_file_bytes("out/cues.bin"), read_file("out/loading.txt"))
 }

@@ -13,6 +13,7 @@ import ./machine { flat_png, with_tool, written_show }
 type Slots = Int where 1 <= it <= 6
 
 const frame_step = 13
+const loop_showings = 3
 
 fn dot_of(name: Name) -> Picture {
   Picture { width: 1, height: 1, rgb: [u8(40 + 25 * Int(name)), u8(140 - 20 * Int(name)), 90] }
@@ -36,18 +37,20 @@ fn spot_lit_by(units: [Unit]) -> Color {
   screen.get(0, 0)
 }
 
+// The lines that go ahead of a sketch's own.
+fn settings(slots: Slots) -> Text { "slide 1x1\ntray {slots}\n" }
+
 // Runs the tool on a sketch, and takes out each line that it reports. Returns what's left.
 fn write_show(whole: Sketch, slots: Slots) -> Sketch {
   write_dots()
-  settings = "slide 1x1\ntray {slots}\n"
   whole.without_troubled_lines(sketch => {
-    write_file("show.txt", settings + sketch.storyboard_text())
+    write_file("show.txt", settings(slots) + sketch.storyboard_text())
     run = run_command("show.txt art out --every {clock.format(frame_step)}")
     if run.exit_code == 0 { return none }
 
     expect run.exit_code == 1 and read_file("out/loading.txt") is none
     line = run.stderr.trim_prefix("slideshow: line ").cut(':').0.to_int() else panic("no line")
-    line - settings.lines().size
+    line - settings(slots).lines().size
   })
 }
 
@@ -67,6 +70,27 @@ fn check_frame(bank: [Unit], now: Int) {
   }
 }
 
+// Fills the trays from loading.txt and plays cues.bin, which is a loop if it has a period. Checks
+// each tick against the sketch and the frames, and returns the projectors and the last tick.
+fn play_and_check(sketch: Sketch, slots: Slots, period: Size? = none) -> (List<Unit>, Int) {
+  (some(bytes), some(lists)) = written_show() else panic("a file is missing")
+  timing = Timing { travel: sketch.travel, warmup: sketch.warmup, afterglow: sketch.afterglow }
+  var units = booth.load(lists, timing, slots, period)
+  steps = sketch.steps()
+  end = booth.play(
+    bytes,
+    edit units,
+    (now, bank) => {
+      time = if now >= 0 and period is some(ticks) { now % ticks } else { now }
+      check_levels(bank, sketch.stacks.size, steps, time)
+      check_frame(bank, now)
+    },
+    showings: if period is none { none } else { loop_showings },
+  )
+
+  (units, end)
+}
+
 test "trays filled from loading.txt play cues.bin as the storyboard and the frames say" (
   drawn: Drawn,
   slots: Slots,
@@ -75,18 +99,9 @@ test "trays filled from loading.txt play cues.bin as the storyboard and the fram
     sketch = write_show(drawn.sketch(), slots)
     if sketch.lines.is_empty() { return }
 
-    (some(bytes), some(lists)) = written_show() else panic("a file is missing")
-    timing = Timing { travel: sketch.travel, warmup: sketch.warmup, afterglow: sketch.afterglow }
-    var units = booth.load(lists, timing, slots)
+    (units, end) = play_and_check(sketch, slots)
     expect units.size == sketch.stacks.sum() and units.all(unit => unit.slides.size <= slots)
-
-    steps = sketch.steps()
-    end = booth.play(bytes, edit units, (now, bank) => {
-      check_levels(bank, sketch.stacks.size, steps, now)
-      check_frame(bank, now)
-    })
-
-    expect end == steps.map(step => step.at + max(step.length, sketch.afterglow)).max()
+    expect end == sketch.steps().map(step => step.at + max(step.length, sketch.afterglow)).max()
 
     // No slide is loaded for nothing.
     expect units.all(unit => unit.projector.slot == max(unit.slides.size - 1, 0))
@@ -101,25 +116,17 @@ test "the two files play a loop again and again, at the soonest time in its summ
   with_tool(() => {
     write_dots()
     sketch = drawn.sketch().ending_in_black().fitted(slots)
-    start = "slide 1x1\ntray {slots}\n{sketch.storyboard_text()}"
+    start = settings(slots) + sketch.storyboard_text()
     write_file("show.txt", start + "20 loop")
     printed = run_command("show.txt art out --no-frames").stdout
     period = clock.parse(printed.words().last() else "") else panic("there's no soonest time")
 
     write_file("show.txt", "{start}{clock.format(period)} loop")
-    frames = "--every {clock.format(frame_step)} --to {clock.format(3 * period)}"
+    frames = "--every {clock.format(frame_step)} --to {clock.format(loop_showings * period)}"
     expect run_command("show.txt art out {frames}").exit_code == 0
 
-    (some(bytes), some(lists)) = written_show() else panic("a file is missing")
-    timing = Timing { travel: sketch.travel, warmup: sketch.warmup, afterglow: sketch.afterglow }
-    var units = booth.load(lists, timing, slots, period)
-    steps = sketch.steps()
-    end = booth.play(bytes, edit units, (now, bank) => {
-      check_levels(bank, sketch.stacks.size, steps, if now < 0 { now } else { now % period })
-      check_frame(bank, now)
-    }, showings: 3)
-
-    expect end == 3 * period - sketch.warmup - 1
+    (units, end) = play_and_check(sketch, slots, period)
+    expect end == loop_showings * period - sketch.warmup - 1
     expect units.all(unit => unit.projector.slot == 0 and not unit.projector.is_moving())
   })
 }

@@ -1,8 +1,6 @@
 // Runs that are refused, or can't write: their messages and exit codes, and what they leave.
 import server/scenarios { read_file, read_file_bytes, run_command, start_command, write_file }
-import ./machine {
-  add_frames, files_in_out, refusal, screen_at, show_text, with_tool, written_show,
-}
+import ./machine { files_in_out, refusal, show_text, with_tool }
 
 test "a show that doesn't fit exits with 1, and writes nothing" with scenarios {
   with_tool(() => {
@@ -99,21 +97,13 @@ test "an input is never written over" with scenarios {
   })
 }
 
-test "a run that's refused leaves the earlier show as it was" with scenarios {
-  with_tool(() => {
-    expect run_command("show.txt art out --every 4").exit_code == 0
-    before = (written_show(), screen_at(400))
-    for (cue, exit_code) in [("cut a.png+b.png", 1), ("wipe a.png", 2), ("cut d.png", 2)] {
-      write_file("show.txt", "stack s 1\n0 s {cue}")
-      expect run_command("show.txt art out").exit_code == exit_code
-      expect (written_show(), screen_at(400)) == before
-    }
-  })
-}
-
 test "a run that's refused keeps every file, even if its show is another" with scenarios {
+  (keep, counts) = each(("", "2 frames"), ("--keep-frames", "2 frames, and 0 kept"))
   with_tool(() => {
-    expect add_frames("--every 4") == "2 frames, and 0 kept"
+    first = run_command("show.txt art out --every 4 {keep}")
+    expect first.exit_code == 0 and first.stderr == ""
+    expect first.stdout.ends_with("preview: {counts}\n")
+
     write_file("out/frames/.00000100.png.9dfabf652ab23a17.saving~", "half a frame")
     before = files_in_out()
     for (cue, options, exit_code) in [
@@ -123,7 +113,7 @@ test "a run that's refused keeps every file, even if its show is another" with s
       ("cut a.png", "--from 9", 2),
     ] {
       write_file("show.txt", "stack s 1\n0 s {cue}")
-      expect run_command("show.txt art out --keep-frames {options}").exit_code == exit_code
+      expect run_command("show.txt art out {keep} {options}").exit_code == exit_code
       expect files_in_out() == before
     }
   })
