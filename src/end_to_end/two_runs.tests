@@ -1,9 +1,10 @@
 // Runs that overlap, or are paused while their folders are moved and written by another.
 import io
 import sim
-import server/scenarios { check_concurrent, main_host, run_command, start_command }
+import server/scenarios { check_concurrent, main_host, read_file_bytes, run_command, start_command }
 import ./machine {
-  add_frames, files_in, files_in_out, frames_in_out, fresh_frames, paint, with_tool, written_show,
+  add_frames, files_in, files_in_out, frames_in_out, fresh_frames, paint, screen_at, with_tool,
+  written_show,
 }
 
 test "two runs into one folder act as if one came after the other" with scenarios {
@@ -20,15 +21,29 @@ test "two runs that keep frames act as if one came after the other" with scenari
 
 fn move(from: Path, to: Path) { main_host().run_function(() => io.rename(from, to)) }
 
+// A run is paused by counting its file operations. These counts bring `slow_run` to two points at
+// which it holds OUT, and has frames still to draw. Each test checks that the run got there, since
+// a change to the program can shift them.
+const slow_run = "show.txt art out --every 0.25"
+const while_clearing = 70  // over an earlier show, whose track it has removed
+const while_drawing = 100  // in a new folder, once it has begun on the frames
+
+fn is_clearing() -> Bool {
+  read_file_bytes("out/cues.bin") is none and screen_at(25) is none
+}
+
+fn is_drawing() -> Bool { not frames_in_out().is_empty() and screen_at(500) is none }
+
 test "a run that's paused while OUT is replaced leaves no frame in the new one" with scenarios {
   with_tool(() => {
     retouched = fresh_frames(true)
     paint(false)
     (_, was_paused) = sim.pause_at_file_operation(
-      70,
+      while_clearing,
       1m,
-      () => run_command("show.txt art out --every 0.25"),
+      () => run_command(slow_run),
       _ => {
+        expect is_clearing()
         move("out", "old")
         expect fresh_frames(true) == retouched
       },
@@ -75,10 +90,11 @@ test "a paused run whose frames are swapped for another show's exits with 3" wit
     expect run_command("other.txt art other --every 1").exit_code == 0
     others = files_in("other/frames")
     (run, _) = sim.pause_at_file_operation(
-      100,
+      while_drawing,
       1m,
-      () => run_command("show.txt art out --every 0.25"),
+      () => run_command(slow_run),
       _ => {
+        expect is_drawing()
         move("out/frames", "aside")
         move("other/frames", "out/frames")
       },
@@ -94,10 +110,11 @@ test "a run into a folder that has a paused run's frames waits for it" with scen
     expect run_command("other.txt art new --every 1").exit_code == 0
     fresh = files_in("new")
     (_, some(second)) = sim.pause_at_file_operation(
-      100,
+      while_drawing,
       1m,
-      () => run_command("show.txt art out --every 0.25"),
+      () => run_command(slow_run),
       _ => {
+        expect is_drawing()
         move("new/frames", "aside")
         move("out/frames", "new/frames")
         process = start_command("other.txt art new --every 1")
